@@ -1,0 +1,16 @@
+# Notes
+
+## Open questions
+- SPEC.md says that a transparent colour changes nothing "in any blend mode", and that masking
+  operators erase. When a mode is paired with a masking operator, the operator wins, and erases.
+
+## Rules that must always hold
+1. Laying a fully transparent colour over another changes nothing, in any blend mode. Only the
+   operators that are meant to erase do so.
+2. No channel is ever out of range or NaN, and a premultiplied channel never exceeds its alpha.
+3. Flattening source-over layers in groups gives the same picture, up to rounding.
+4. A straight colour is never taken for a premultiplied one, or the other way round.
+5. Each operator and mode gives the colour that its standard formula does, up to rounding.
+6. Converting loses only what it must: nothing when opaque, some precision at low alpha, and all
+   colour at zero.
+7. No valid colour makes the package crash.
