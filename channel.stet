@@ -1,0 +1,76 @@
+// What the package needs of a channel type, and the types that it supplies.
+
+part of composite
+
+// One component of a colour, which runs from `zero` to `full`.
+//
+// A formula is worked out in the `Wide` type, and rounded to a channel once, at the end.
+pub trait Channel: Plain + Ordered {
+  // Int suits a channel of up to 20 bits, and F64 suits most others.
+  type Wide: Arithmetic
+
+  const zero: Self
+  const full: Self
+
+  // How far this is above `zero`, in any unit.
+  widen(self) -> Self.Wide uses nothing
+
+  // The channel whose `widen()` is nearest to numerator / denominator. The denominator is positive,
+  // and the quotient is from 0 to `full.widen()`.
+  nearest(numerator: Self.Wide, denominator: Self.Wide) -> Self uses nothing
+}
+
+// The arithmetic that formulas need, beyond the `+`, `-` and `<` that every Number has.
+pub trait Arithmetic: Number { times(self, other: Self) -> Self uses nothing }
+
+pub Int is Arithmetic {
+  inline fn times(self, other: Int) -> Int { self * other }
+}
+
+pub F64 is Arithmetic {
+  inline fn times(self, other: F64) -> F64 { self * other }
+}
+
+// Divides, and rounds to the nearest whole number, with halves going up. This is the rounding rule
+// of the supplied integer channels, and one of your own can use it for `nearest`.
+pub inline fn rounded_quotient(numerator: Int, denominator: Int) -> Int {
+  require numerator >= 0, denominator > 0
+
+  (numerator + denominator / 2) / denominator
+}
+
+pub u8 is Channel {
+  Wide = Int
+  zero = 0
+  full = 255
+  fn widen(self) -> Int { self }
+  inline fn nearest(numerator: Int, denominator: Int) -> u8 {
+    u8(rounded_quotient(numerator, denominator))
+  }
+}
+
+pub u16 is Channel {
+  Wide = Int
+  zero = 0
+  full = 65_535
+  fn widen(self) -> Int { self }
+  inline fn nearest(numerator: Int, denominator: Int) -> u16 {
+    u16(rounded_quotient(numerator, denominator))
+  }
+}
+
+pub F32 is Channel {
+  Wide = F64
+  zero = 0.0
+  full = 1.0
+  fn widen(self) -> F64 { self }
+  fn nearest(numerator: F64, denominator: F64) -> F32 { F32(numerator / denominator) }
+}
+
+pub F64 is Channel {
+  Wide = F64
+  zero = 0.0
+  full = 1.0
+  fn widen(self) -> F64 { self }
+  fn nearest(numerator: F64, denominator: F64) -> F64 { numerator / denominator }
+}
