@@ -2,4 +2,4 @@
 
 pub module
 
-part channel
+part channel, colour
