@@ -1,0 +1,35 @@
+// The Porter-Duff operators.
+
+part of composite
+
+// Says which parts of the source, and of the backdrop or "destination", are kept.
+pub table Operator | source_share: Share | backdrop_share: Share {
+  clear            | :nothing            | :nothing
+  source           | :whole              | :nothing
+  destination      | :nothing            | :whole
+  source_over      | :whole              | :outside
+  destination_over | :outside            | :whole
+  source_in        | :inside             | :nothing
+  destination_in   | :nothing            | :inside
+  source_out       | :outside            | :nothing
+  destination_out  | :nothing            | :outside
+  source_atop      | :inside             | :outside
+  destination_atop | :outside            | :inside
+  xor              | :outside            | :outside
+  plus             | :whole              | :whole
+}
+
+// How much of one colour is kept. `inside` is the part that the other colour covers.
+pub type Share = nothing | inside | outside | whole
+
+inline fn Share.weight<C: Channel>(self, other_alpha: C) -> C.Wide {
+  match self {
+    :nothing => 0
+    :inside => other_alpha.widen()
+    :outside => C.full.widen() - other_alpha.widen()
+    :whole => C.full.widen()
+  }
+}
+
+// Whether the operator erases the backdrop where the source is transparent, as a mask does.
+pub fn Operator.is_masking(self) -> Bool { @backdrop_share is :nothing | :inside }
