@@ -3,6 +3,10 @@
 ## Open questions
 - SPEC.md says that a transparent colour changes nothing "in any blend mode", and that masking
   operators erase. When a mode is paired with a masking operator, the operator wins, and erases.
+- SPEC.md doesn't say how a mode combines with an operator other than source-over. Here the blend
+  replaces the source's colour just where the two overlap. The W3C's general formula can differ when
+  the backdrop is translucent: multiplying white atop a half-transparent black would lighten it,
+  which would spoil a tint. For source-over the two agree.
 
 ## Rules that must always hold
 1. Laying a fully transparent colour over another changes nothing, in any blend mode. Only the

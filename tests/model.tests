@@ -1,6 +1,6 @@
 // A plain version of the W3C's "Compositing and Blending Level 1", in floats from 0 to 1. It's
 // written from that text, and calls none of the package's code.
-import composite { Operator }
+import composite { Mode, Operator }
 
 // The channels are premultiplied.
 pub data Pixel { channels: [F64; 3], alpha: F64 }
@@ -32,6 +32,59 @@ pub fn composited(source: Pixel, backdrop: Pixel, operator: Operator) -> Pixel {
   }
 
   Pixel { channels, alpha: min(source.alpha * fa + backdrop.alpha * fb, 1.0) }
+}
+
+// The standard's B(Cb, Cs), of straight channels.
+fn mixed(mode: Mode, cb: F64, cs: F64) -> F64 {
+  match mode {
+    :normal => cs
+    :multiply => cb * cs
+    :screen => cb + cs - cb * cs
+    :overlay => mixed(:hard_light, cs, cb)
+    :darken => min(cb, cs)
+    :lighten => max(cb, cs)
+    :hard_light => if cs <= 0.5 {
+      mixed(:multiply, cb, 2.0 * cs)
+    } else {
+      mixed(:screen, cb, 2.0 * cs - 1.0)
+    }
+    :difference => (cb - cs).abs()
+    :exclusion => cb + cs - 2.0 * cb * cs
+  }
+}
+
+fn Pixel.straight(self, i: Int) -> F64 {
+  if @alpha == 0.0 { 0.0 } else { @channels[i] / @alpha }
+}
+
+pub fn blended_over(source: Pixel, backdrop: Pixel, mode: Mode) -> Pixel {
+  var channels = [0.0; 3]
+  for i in 0..3 {
+    (cs, cb) = (source.straight(i), backdrop.straight(i))
+    channels[i] =
+      source.alpha * ((1.0 - backdrop.alpha) * cs + backdrop.alpha * mixed(mode, cb, cs))
+  }
+
+  composited(Pixel { channels, alpha: source.alpha }, backdrop, :source_over)
+}
+
+// With other operators, the package follows Porter and Duff's picture of a pixel's regions, and not
+// the W3C (see NOTES.md). The blend replaces the source's colour in the overlap.
+pub fn blended(source: Pixel, backdrop: Pixel, mode: Mode, operator: Operator) -> Pixel {
+  (source_alone, _) = fractions(operator, 1.0, 0.0)
+  (_, backdrop_alone) = fractions(operator, 0.0, 1.0)
+  (source_in_overlap, backdrop_in_overlap) = fractions(operator, 1.0, 1.0)
+  var channels = [0.0; 3]
+  for i in 0..3 {
+    (cs, cb) = (source.straight(i), backdrop.straight(i))
+    overlap = source_in_overlap * mixed(mode, cb, cs) + backdrop_in_overlap * cb
+    total = source.alpha * (1.0 - backdrop.alpha) * source_alone * cs
+      + backdrop.alpha * (1.0 - source.alpha) * backdrop_alone * cb
+      + source.alpha * backdrop.alpha * overlap
+    channels[i] = min(total, 1.0)
+  }
+
+  Pixel { channels, alpha: composited(source, backdrop, operator).alpha }
 }
 
 // The largest difference in any channel.
