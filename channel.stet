@@ -20,15 +20,35 @@ pub trait Channel: Plain + Ordered {
   nearest(numerator: Self.Wide, denominator: Self.Wide) -> Self uses nothing
 }
 
-// The arithmetic that formulas need, beyond the `+`, `-` and `<` that every Number has.
-pub trait Arithmetic: Number { times(self, other: Self) -> Self uses nothing }
+// The arithmetic that formulas need, beyond the `+`, `-` and `<` that every Number has. No argument
+// is negative, and a result that the type can't hold exactly is rounded to the nearest.
+pub trait Arithmetic: Number {
+  times(self, other: Self) -> Self uses nothing
+
+  // self * part / whole, where `whole` is positive.
+  times_fraction(self, part: Self, whole: Self) -> Self uses nothing
+
+  // The square root of self * other.
+  geometric_mean(self, other: Self) -> Self uses nothing
+}
 
 pub Int is Arithmetic {
   inline fn times(self, other: Int) -> Int { self * other }
+
+  inline fn times_fraction(self, part: Int, whole: Int) -> Int {
+    rounded_quotient(self * part, whole)
+  }
+
+  // The product may not fit in an Int, but its root is well within a float's precision.
+  inline fn geometric_mean(self, other: Int) -> Int { Int((F64(self) * F64(other)).sqrt() + 0.5) }
 }
 
 pub F64 is Arithmetic {
   inline fn times(self, other: F64) -> F64 { self * other }
+
+  // Dividing first keeps tiny numbers from underflowing.
+  inline fn times_fraction(self, part: F64, whole: F64) -> F64 { self * (part / whole) }
+  inline fn geometric_mean(self, other: F64) -> F64 { (self * other).sqrt() }
 }
 
 // Divides, and rounds to the nearest whole number, with halves going up. This is the rounding rule

@@ -43,6 +43,17 @@ fn mixed(mode: Mode, cb: F64, cs: F64) -> F64 {
     :overlay => mixed(:hard_light, cs, cb)
     :darken => min(cb, cs)
     :lighten => max(cb, cs)
+    :colour_dodge if cb == 0.0 => 0.0
+    :colour_dodge if cs == 1.0 => 1.0
+    :colour_dodge => min(1.0, cb / (1.0 - cs))
+    :colour_burn if cb == 1.0 => 1.0
+    :colour_burn if cs == 0.0 => 0.0
+    :colour_burn => 1.0 - min(1.0, (1.0 - cb) / cs)
+    :soft_light if cs <= 0.5 => cb - (1.0 - 2.0 * cs) * cb * (1.0 - cb)
+    :soft_light => {
+      d = if cb <= 0.25 { ((16.0 * cb - 12.0) * cb + 4.0) * cb } else { cb.sqrt() }
+      cb + (2.0 * cs - 1.0) * (d - cb)
+    }
     :hard_light => if cs <= 0.5 {
       mixed(:multiply, cb, 2.0 * cs)
     } else {
