@@ -36,6 +36,9 @@ pub Int is Arithmetic {
   inline fn times(self, other: Int) -> Int { self * other }
 
   inline fn times_fraction(self, part: Int, whole: Int) -> Int {
+    claim if self >= 0 and 0 <= part <= whole { 0 <= result <= self }
+
+    prove if self >= 0 and 0 <= part <= whole { 0 <= self * part <= self * whole }
     rounded_quotient(self * part, whole)
   }
 
@@ -47,7 +50,15 @@ pub F64 is Arithmetic {
   inline fn times(self, other: F64) -> F64 { self * other }
 
   // Dividing first keeps tiny numbers from underflowing.
-  inline fn times_fraction(self, part: F64, whole: F64) -> F64 { self * (part / whole) }
+  inline fn times_fraction(self, part: F64, whole: F64) -> F64 {
+    claim if 0.0 <= self <= 4.0 and 0.0 <= part <= whole <= 1.0 and whole > 0.0 {
+      0.0 <= result <= self
+    }
+
+    prove if 0.0 <= part <= whole <= 1.0 and whole > 0.0 { 0.0 <= part / whole <= 1.0 }
+    self * (part / whole)
+  }
+
   inline fn geometric_mean(self, other: F64) -> F64 { (self * other).sqrt() }
 }
 
@@ -84,7 +95,15 @@ pub F32 is Channel {
   zero = 0.0
   full = 1.0
   fn widen(self) -> F64 { self }
-  fn nearest(numerator: F64, denominator: F64) -> F32 { F32(numerator / denominator) }
+  fn nearest(numerator: F64, denominator: F64) -> F32 {
+    claim if 0.0 <= numerator <= denominator <= 1.0 and denominator > 0.0 { 0.0 <= result <= 1.0 }
+
+    prove if 0.0 <= numerator <= denominator <= 1.0 and denominator > 0.0 {
+      0.0 <= numerator / denominator <= 1.0
+    }
+
+    F32(numerator / denominator)
+  }
 }
 
 pub F64 is Channel {

@@ -36,16 +36,21 @@ pub fn Premultiplied.transparent() -> Premultiplied<C> {
 
 // Multiplies each channel by the alpha. That loses precision at low alpha, and all colour at zero.
 pub fn Straight.premultiplied(self) -> Premultiplied<C> {
-  Premultiplied {
-    red: multiply(@red, @alpha),
-    green: multiply(@green, @alpha),
-    blue: multiply(@blue, @alpha),
-    alpha: @alpha,
-  }
+  claim never panics
+
+  alpha = @alpha.widen()
+  colour_from_products<C>(
+    red: @red.widen().times(alpha),
+    green: @green.widen().times(alpha),
+    blue: @blue.widen().times(alpha),
+    alpha: C.full.widen().times(alpha),
+  )
 }
 
 // Divides each channel by the alpha. A fully transparent colour becomes transparent black.
 pub fn Premultiplied.straight(self) -> Straight<C> {
+  claim never panics
+
   if @alpha == C.zero {
     return Straight { red: C.zero, green: C.zero, blue: C.zero, alpha: C.zero }
   }
@@ -62,18 +67,47 @@ pub fn Premultiplied.straight(self) -> Straight<C> {
 pub fn Premultiplied.faded(self, opacity: C) -> Premultiplied<C> {
   require C.zero <= opacity <= C.full
 
-  Premultiplied {
-    red: multiply(@red, opacity),
-    green: multiply(@green, opacity),
-    blue: multiply(@blue, opacity),
-    alpha: multiply(@alpha, opacity),
-  }
-}
+  claim never panics
 
-inline fn multiply<C: Channel>(a: C, b: C) -> C {
-  C.nearest(a.widen().times(b.widen()), C.full.widen())
+  weight = opacity.widen()
+  colour_from_products<C>(
+    red: @red.widen().times(weight),
+    green: @green.widen().times(weight),
+    blue: @blue.widen().times(weight),
+    alpha: @alpha.widen().times(weight),
+  )
 }
 
 inline fn divide<C: Channel>(part: C, whole: C) -> C {
+  proved require C.zero <= part <= whole <= C.full, whole != C.zero
+  claim C.zero <= result <= C.full
+
+  prove 0 <= part.widen() <= whole.widen() <= C.full.widen() and whole.widen() > 0
   C.nearest(part.widen().times(C.full.widen()), whole.widen())
+}
+
+// Rounds sums of products of two channels to a colour.
+//
+// The limits are how `:plus` saturates. They also stop a float's rounding from taking a channel
+// just past its alpha, or the alpha past full.
+inline fn colour_from_products<C: Channel>(
+  red: C.Wide,
+  green: C.Wide,
+  blue: C.Wide,
+  alpha: C.Wide,
+) -> Premultiplied<C> {
+  rounded_alpha = round_product(alpha, C.full)
+  Premultiplied {
+    red: round_product(red, rounded_alpha),
+    green: round_product(green, rounded_alpha),
+    blue: round_product(blue, rounded_alpha),
+    alpha: rounded_alpha,
+  }
+}
+
+inline fn round_product<C: Channel>(product: C.Wide, limit: C) -> C {
+  claim if product >= 0 and C.zero <= limit { C.zero <= result <= limit }
+
+  full = C.full.widen()
+  min(C.nearest(min(product, full.times(full)), full), limit)
 }

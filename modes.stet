@@ -18,20 +18,33 @@ pub type Mode =
   | difference
   | exclusion
 
-// One premultiplied channel of a colour, with that colour's alpha.
-type Layer<W: Arithmetic> { value: W, alpha: W }
+// One premultiplied channel of a colour that isn't transparent, with that colour's alpha.
+type Layer<C: Channel> { value: C.Wide, alpha: C.Wide }
+  claim 0 <= @value <= @alpha <= C.full.widen() and @alpha > 0
+
+inline fn Layer.new(value: C, alpha: C) -> Layer<C> {
+  proved require C.zero <= value <= alpha <= C.full, alpha != C.zero
+
+  Layer { value: value.widen(), alpha: alpha.widen() }
+}
 
 // How far the channel is from the brightest that its alpha allows.
-inline fn Layer.headroom(self) -> W { @alpha - @value }
+inline fn Layer.headroom(self) -> C.Wide { @alpha - @value }
 
 // Returns the blended channel times both alphas.
 //
 // The standard gives its formulas for straight colour. These are multiplied through by the alphas,
 // so that no colour has to be made straight, and arranged so that a float can't round to below
 // zero.
-inline fn Mode.overlap<W: Arithmetic>(self, source: Layer<W>, backdrop: Layer<W>) -> W {
+inline fn Mode.overlap<C: Channel>(self, source: Layer<C>, backdrop: Layer<C>) -> C.Wide {
+  claim never panics
+  claim is_safe_to_sum<C>(result)
+
   source_alone = source.value.times(backdrop.alpha)
   backdrop_alone = backdrop.value.times(source.alpha)
+  prove is_product<C>(source_alone)
+  prove is_product<C>(backdrop_alone)
+  prove 0 <= source.headroom() <= C.full.widen() and 0 <= backdrop.headroom() <= C.full.widen()
   match self {
     :normal => source_alone
     :multiply => source.value.times(backdrop.value)
@@ -43,13 +56,17 @@ inline fn Mode.overlap<W: Arithmetic>(self, source: Layer<W>, backdrop: Layer<W>
     :colour_burn => colour_burn(source, backdrop)
     :hard_light => hard_light(source, backdrop)
     :soft_light => soft_light(source, backdrop)
-    :difference => max(source_alone, backdrop_alone) - min(source_alone, backdrop_alone)
+    :difference if source_alone < backdrop_alone => backdrop_alone - source_alone
+    :difference => source_alone - backdrop_alone
     :exclusion => source.value.times(backdrop.headroom()) + backdrop.value.times(source.headroom())
   }
 }
 
 // In straight colour, this is base / (1 - light), up to 1. Black stays black under any light.
-inline fn colour_dodge<W: Arithmetic>(light: Layer<W>, base: Layer<W>) -> W {
+inline fn colour_dodge<C: Channel>(light: Layer<C>, base: Layer<C>) -> C.Wide {
+  claim never panics
+  claim is_safe_to_sum<C>(result)
+
   if base.value == 0 { return 0 }
   lit = base.value.times(light.alpha)
   if lit >= light.headroom().times(base.alpha) { return light.alpha.times(base.alpha) }
@@ -57,7 +74,10 @@ inline fn colour_dodge<W: Arithmetic>(light: Layer<W>, base: Layer<W>) -> W {
 }
 
 // In straight colour, this is 1 - (1 - base) / light, down to 0. White stays white under any light.
-inline fn colour_burn<W: Arithmetic>(light: Layer<W>, base: Layer<W>) -> W {
+inline fn colour_burn<C: Channel>(light: Layer<C>, base: Layer<C>) -> C.Wide {
+  claim never panics
+  claim is_safe_to_sum<C>(result)
+
   if base.headroom() == 0 { return light.alpha.times(base.alpha) }
   burnt = base.headroom().times(light.alpha)
   lit = light.value.times(base.alpha)
@@ -66,32 +86,56 @@ inline fn colour_burn<W: Arithmetic>(light: Layer<W>, base: Layer<W>) -> W {
 }
 
 // Multiplies if the light is in the darker half of its range, and screens if it's in the brighter.
-inline fn hard_light<W: Arithmetic>(light: Layer<W>, base: Layer<W>) -> W {
+inline fn hard_light<C: Channel>(light: Layer<C>, base: Layer<C>) -> C.Wide {
+  claim never panics
+  claim is_safe_to_sum<C>(result)
+
   doubled = light.value + light.value
   if doubled <= light.alpha { return doubled.times(base.value) }
   base.value.times(light.alpha) + (doubled - light.alpha).times(base.headroom())
 }
 
 // A dark light moves the base toward its square, and a bright one toward its square root.
-inline fn soft_light<W: Arithmetic>(light: Layer<W>, base: Layer<W>) -> W {
-  doubled = light.value + light.value
-  if doubled <= light.alpha {
-    strength = light.alpha - doubled
-    return doubled.times(base.value)
+inline fn soft_light<C: Channel>(light: Layer<C>, base: Layer<C>) -> C.Wide {
+  claim never panics
+  claim is_safe_to_sum<C>(result)
+
+  headroom = light.headroom()
+  prove 0 <= headroom <= C.full.widen()
+  if light.value <= headroom {
+    strength = headroom - light.value
+    prove 0 <= strength <= C.full.widen()
+    prove is_product<C>(strength.times(base.value))
+    return (light.value + light.value).times(base.value)
       + strength.times(base.value).times_fraction(base.value, base.alpha)
   }
 
-  strength = doubled - light.alpha
+  strength = light.value - headroom
   lift = strength.times(base.value)
   quadrupled = (base.value + base.value) + (base.value + base.value)
+  prove 0 <= strength <= C.full.widen()
+  prove is_product<C>(lift)
   if quadrupled > base.alpha {
-    return (light.alpha - strength).times(base.value)
-      + lift.geometric_mean(strength.times(base.alpha))
+    prove is_product<C>(strength.times(base.alpha))
+    return (headroom + headroom).times(base.value) + lift.geometric_mean(strength.times(base.alpha))
   }
 
   // For a dark base b, the standard replaces the root by 16b³ - 12b² + 4b, which is b plus
   // b * (3 * (1 - 4b) + (4b)²).
+  prove 0 <= base.alpha - quadrupled <= base.alpha
   light.alpha.times(base.value)
     + (lift + lift + lift).times_fraction(base.alpha - quadrupled, base.alpha)
     + lift.times_fraction(quadrupled, base.alpha).times_fraction(quadrupled, base.alpha)
+}
+
+// Whether this is in the range of a product of two channels.
+spec fn is_product<C: Channel>(wide: C.Wide) -> Bool {
+  0 <= wide <= C.full.widen().times(C.full.widen())
+}
+
+// Whether this isn't negative or NaN, and is far from overflowing. The bound is loose on purpose,
+// since `colour_from_products` keeps the final colour in range.
+spec fn is_safe_to_sum<C: Channel>(wide: C.Wide) -> Bool {
+  three = C.full.widen() + C.full.widen() + C.full.widen()
+  0 <= wide <= three.times(three)
 }

@@ -22,6 +22,26 @@ pub table Operator | source_share: Share | backdrop_share: Share {
 // How much of one colour is kept. `inside` is the part that the other colour covers.
 pub type Share = nothing | inside | outside | whole
 
+// What an operator multiplies the source and the backdrop by.
+type Weights<C: Channel> { source: C.Wide, backdrop: C.Wide }
+  claim 0 <= @source <= C.full.widen() and 0 <= @backdrop <= C.full.widen()
+
+inline fn Operator.weights<C: Channel>(self, source_alpha: C, backdrop_alpha: C) -> Weights<C> {
+  proved require C.zero <= source_alpha <= C.full, C.zero <= backdrop_alpha <= C.full
+
+  Weights {
+    source: @source_share.weight(backdrop_alpha),
+    backdrop: @backdrop_share.weight(source_alpha),
+  }
+}
+
+inline fn Weights.sum(self, source: C, backdrop: C) -> C.Wide {
+  proved require C.zero <= source <= C.full, C.zero <= backdrop <= C.full
+  claim result >= 0
+
+  source.widen().times(@source) + backdrop.widen().times(@backdrop)
+}
+
 inline fn Share.weight<C: Channel>(self, other_alpha: C) -> C.Wide {
   match self {
     :nothing => 0
