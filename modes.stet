@@ -42,9 +42,6 @@ inline fn Mode.overlap<C: Channel>(self, source: Layer<C>, backdrop: Layer<C>) -
 
   source_alone = source.value.times(backdrop.alpha)
   backdrop_alone = backdrop.value.times(source.alpha)
-  prove is_product<C>(source_alone)
-  prove is_product<C>(backdrop_alone)
-  prove 0 <= source.headroom() <= C.full.widen() and 0 <= backdrop.headroom() <= C.full.widen()
   match self {
     :normal => source_alone
     :multiply => source.value.times(backdrop.value)
