@@ -7,6 +7,7 @@ part channel, colour, operators, modes
 // Lays this colour over the backdrop, as ordinary layers are.
 pub fn Premultiplied.over(self, backdrop: Premultiplied<C>) -> Premultiplied<C> {
   claim never panics
+  claim if @alpha == C.zero { result == backdrop }
 
   @composite(backdrop, :source_over)
 }
@@ -18,6 +19,12 @@ pub fn Premultiplied.composite(
   operator: Operator,
 ) -> Premultiplied<C> {
   claim never panics
+  claim if @alpha == C.zero { result == under_transparent(backdrop, operator) }
+
+  // This is common in a sparse layer, and is exact however a user's channel rounds.
+  if @alpha == C.zero {
+    return if operator.is_masking() { Premultiplied<C>.transparent() } else { backdrop }
+  }
 
   weights = operator.weights(@alpha, backdrop.alpha)
   colour_from_products<C>(
@@ -37,6 +44,7 @@ pub fn Premultiplied.blend(
   operator: Operator = :source_over,
 ) -> Premultiplied<C> {
   claim never panics
+  claim if @alpha == C.zero { result == under_transparent(backdrop, operator) }
 
   shows_overlap =
     operator.source_share is :inside | :whole and @alpha != C.zero and backdrop.alpha != C.zero
@@ -54,4 +62,14 @@ pub fn Premultiplied.blend(
       + mode.overlap(Layer(@blue, @alpha), Layer(backdrop.blue, backdrop.alpha)),
     alpha: weights.sum(@alpha, backdrop.alpha),
   )
+}
+
+// A fully transparent source changes nothing, except with the operators that erase by design.
+spec fn under_transparent<C: Channel>(
+  backdrop: Premultiplied<C>,
+  operator: Operator,
+) -> Premultiplied<C> {
+  erases =
+    operator is :clear | :source | :source_in | :destination_in | :source_out | :destination_atop
+  if erases { Premultiplied<C>.transparent() } else { backdrop }
 }
