@@ -1,4 +1,4 @@
-import composite { Channel, Operator, Premultiplied }
+import composite { Channel, Mode, Operator, Premultiplied }
 import ./model
 import ./samples { Sample, pixel }
 
@@ -69,4 +69,22 @@ test "regrouping bytes can make a difference of two steps" {
   bottom = Premultiplied<u8> { red: 202, green: 0, blue: 0, alpha: 255 }
   expect top.over(middle).over(bottom).red == 192
   expect top.over(middle.over(bottom)).red == 190
+}
+
+test "an opaque source hides the backdrop exactly" (top: Sample, backdrop: Sample) {
+  opaque = Sample { ..top, alpha: 65_535 }
+  expect opaque.bytes().over(backdrop.bytes()) == opaque.bytes()
+  expect opaque.words().over(backdrop.words()) == opaque.words()
+  expect opaque.singles().over(backdrop.singles()) == opaque.singles()
+  expect opaque.doubles().over(backdrop.doubles()) == opaque.doubles()
+}
+
+test "an opaque backdrop stays exactly opaque in any mode" (source: Sample, bottom: Sample) {
+  opaque = Sample { ..bottom, alpha: 65_535 }
+  for mode in Mode.all {
+    expect source.bytes().blend(opaque.bytes(), mode).alpha == 255
+    expect source.words().blend(opaque.words(), mode).alpha == 65_535
+    expect source.singles().blend(opaque.singles(), mode).alpha == 1.0
+    expect source.doubles().blend(opaque.doubles(), mode).alpha == 1.0
+  }
 }
