@@ -18,3 +18,12 @@
 6. Converting loses only what it must: nothing when opaque, some precision at low alpha, and all
    colour at zero.
 7. No valid colour makes the package crash.
+
+## Other rules
+- `plus` saturates at full, in alpha and in colour. Floats have no range above 1, so there's no HDR.
+- A premultiplied colour with zero alpha is all zeros, so "additive" colours are refused.
+- In colour dodge a black backdrop stays black, and in colour burn a white one stays white, whatever
+  the source is.
+- A mode has no effect with an operator that doesn't show the source where the two overlap.
+- Modes that mix the channels together (hue, saturation, colour and luminosity) are left out, since
+  they assume a colour space.
