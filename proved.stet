@@ -60,6 +60,7 @@ pub fn with_integer_channels(bytes: Inputs<u8>, words: Inputs<u16>, component: C
   use_integer_laws(words, component)
 }
 
+// These calls only choose the type. Each law is then proved for any arguments of that type.
 fn use_integer_laws<C: Channel of Int>(inputs: Inputs<C>, component: Component) {
   Inputs { paint, source, backdrop, operator, .. } = inputs
   operators_round_to_nearest(source, backdrop, operator, component)
@@ -161,9 +162,10 @@ fn regrouping_costs_two_steps_at_most<C: Channel of Int>(
       - level(top.over(middle.over(bottom)), component)
     <= 2
 
+  // These are the five roundings.
   proof over_rounds_to_nearest(top, middle, component)
-  proof over_rounds_to_nearest(top, middle, :alpha)
-  proof over_rounds_to_nearest(middle, bottom, component)
+  proof over_rounds_to_nearest(top, middle, :alpha)  // The bottom's colour scales this one down.
+  proof over_rounds_to_nearest(middle, bottom, component)  // The top's alpha scales this one down.
   proof over_rounds_to_nearest(top.over(middle), bottom, component)
   proof over_rounds_to_nearest(top, middle.over(bottom), component)
 
