@@ -20,17 +20,33 @@ fn all_within<C: Channel>(red: C, green: C, blue: C, alpha: C, limit: C) -> Bool
 
 // Makes a colour from outside data, or returns none if a channel is out of range.
 pub fn Straight.checked(red: C, green: C, blue: C, alpha: C) -> Straight<C>? {
+  claim never panics
+  claim (result is not none)
+    == [red, green, blue, alpha].all(channel => C.zero <= channel <= C.full)
+  claim if result is some(colour) {
+    identical((colour.red, colour.green, colour.blue, colour.alpha), (red, green, blue, alpha))
+  }
+
   if not all_within(red, green, blue, alpha, C.full) { return none }
   Straight { red, green, blue, alpha }
 }
 
 // Makes a colour from outside data, or returns none if a channel is out of range or above alpha.
 pub fn Premultiplied.checked(red: C, green: C, blue: C, alpha: C) -> Premultiplied<C>? {
+  claim never panics
+  claim (result is not none)
+    == [red, green, blue].all(channel => C.zero <= channel <= alpha <= C.full)
+  claim if result is some(colour) {
+    identical((colour.red, colour.green, colour.blue, colour.alpha), (red, green, blue, alpha))
+  }
+
   if not all_within(red, green, blue, alpha, alpha) { return none }
   Premultiplied { red, green, blue, alpha }
 }
 
 pub fn Premultiplied.transparent() -> Premultiplied<C> {
+  claim [result.red, result.green, result.blue, result.alpha].all(channel => channel == C.zero)
+
   Premultiplied { red: C.zero, green: C.zero, blue: C.zero, alpha: C.zero }
 }
 

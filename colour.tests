@@ -51,6 +51,23 @@ test "only a straight colour may have a channel above its alpha" {
     == Premultiplied<u8> { red: 1, green: 2, blue: 8, alpha: 8 }
 }
 
+test "a valid colour is accepted when its alpha is zero" {
+  expect Straight<u8>.checked(1, 2, 255, 0)
+    == Straight<u8> { red: 1, green: 2, blue: 255, alpha: 0 }
+  expect Premultiplied<u8>.checked(0, 0, 0, 0) == Premultiplied<u8>.transparent()
+
+  zero = each(0.0, -0.0)
+  expect Straight<F64>.checked(0.5, 0.5, 0.5, zero) == straight_grey<F64>(0.5, 0.0)
+  expect Premultiplied<F64>.checked(0.0, 0.0, 0.0, zero) == Premultiplied<F64>.transparent()
+}
+
+test "an additive colour, which has light but no alpha, is refused" {
+  var channels: [u8; 3] = [0, 0, 0]
+  channels[each(0..3)] = 1
+  [red, green, blue] = channels
+  expect Premultiplied.checked(red, green, blue, 0) is none
+}
+
 test "fading scales the alpha along with the other channels" {
   colour = Premultiplied<u8> { red: 200, green: 100, blue: 10, alpha: 250 }
   expect colour.faded(51) == Premultiplied<u8> { red: 40, green: 20, blue: 2, alpha: 50 }

@@ -26,6 +26,8 @@ pub fn with_supplied_channels(
 fn use_everything<C: Channel>(inputs: Inputs<C>) {
   Inputs { paint, source, backdrop, mode, operator } = inputs
   stays_in_range(paint, source)
+  _ = Straight.checked(paint.red, paint.green, paint.blue, paint.alpha)
+  _ = Premultiplied.checked(paint.red, paint.green, paint.blue, paint.alpha)
   _ = paint.premultiplied()
   _ = source.straight()
   _ = source.faded(paint.alpha)
