@@ -74,3 +74,10 @@ test "fading scales the alpha along with the other channels" {
   expect colour.faded(255) == colour
   expect colour.faded(0) == Premultiplied<u8>.transparent()
 }
+
+test "an opaque colour fades too, by a high opacity as well as a low one" {
+  colour = Premultiplied<u8> { red: 255, green: 100, blue: 0, alpha: 255 }
+  expect colour.faded(51) == Premultiplied<u8> { red: 51, green: 20, blue: 0, alpha: 51 }
+  expect colour.faded(204) == Premultiplied<u8> { red: 204, green: 80, blue: 0, alpha: 204 }
+  expect colour.faded(254) == Premultiplied<u8> { red: 254, green: 100, blue: 0, alpha: 254 }
+}

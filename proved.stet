@@ -67,6 +67,7 @@ fn use_integer_laws<C: Channel of Int>(inputs: Inputs<C>, component: Component) 
   Inputs { paint, source, backdrop, operator, .. } = inputs
   operators_round_to_nearest(source, backdrop, operator, component)
   regrouping_costs_two_steps_at_most(source, backdrop, source, component)
+  fading_rounds_to_nearest(source, paint.alpha, component)
   premultiplying_rounds_to_nearest(paint)
   straightening_rounds_to_nearest(source)
   straightening_loses_nothing(source)
@@ -189,6 +190,22 @@ fn regrouping_costs_two_steps_at_most<C: Channel of Int>(
     )
       - upper_error * level(bottom, component)
       - lower_error * uncovered
+}
+
+fn fading_rounds_to_nearest<C: Channel of Int>(
+  colour: Premultiplied<C>,
+  opacity: C,
+  component: Component,
+) {
+  require C.zero <= opacity <= C.full
+
+  spec before = level(colour, component)
+  spec after = level(colour.faded(opacity), component)
+
+  claim is_nearest(after, before * opacity.widen(), C.full.widen())
+
+  // Fading never brightens a colour.
+  claim after <= before
 }
 
 fn premultiplying_rounds_to_nearest<C: Channel of Int>(paint: Straight<C>) {

@@ -1,5 +1,6 @@
 // A plain version of the W3C's "Compositing and Blending Level 1", in floats from 0 to 1. It's
 // written from that text, and calls none of the package's code.
+import arrays
 import composite { Mode, Operator }
 
 // The channels are premultiplied.
@@ -32,6 +33,13 @@ pub fn composited(source: Pixel, backdrop: Pixel, operator: Operator) -> Pixel {
   }
 
   Pixel { channels, alpha: min(source.alpha * fa + backdrop.alpha * fb, 1.0) }
+}
+
+pub fn faded(colour: Pixel, opacity: F64) -> Pixel {
+  Pixel {
+    channels: arrays.map(colour.channels, channel => channel * opacity),
+    alpha: colour.alpha * opacity,
+  }
 }
 
 // The standard's B(Cb, Cs), of straight channels.
