@@ -7,7 +7,7 @@ import composite { Mode, Operator }
 pub data Pixel { channels: [F64; 3], alpha: F64 }
 
 // The standard's Fa and Fb.
-fn fractions(operator: Operator, source_alpha: F64, backdrop_alpha: F64) -> (F64, F64) {
+pub fn fractions(operator: Operator, source_alpha: F64, backdrop_alpha: F64) -> (F64, F64) {
   match operator {
     :clear => (0.0, 0.0)
     :source => (1.0, 0.0)

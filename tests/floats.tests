@@ -1,0 +1,142 @@
+// Floats of every size, judged by their relative error, so that a faint colour counts as much as a
+// bright one.
+import arrays
+import composite { Channel, Operator, Premultiplied, Straight }
+import random { Rng }
+import ./exact { Layer, layers, level }
+import ./fraction { Fraction }
+
+trait Floating: Channel {
+  // The smallest positive value is 2 to the minus this.
+  const depth: Int
+
+  // A result may be off by this part of itself, and by `underflow` more.
+  const precision: F64
+  const underflow: F64
+
+  rounded(value: F64) -> Self uses nothing
+}
+
+// These are half of the gap between two F32s.
+F32 is Floating {
+  depth = 149
+  precision = 6e-8
+  underflow = 7.1e-46
+  fn rounded(value: F64) -> F32 { F32(value) }
+}
+
+F64 is Floating {
+  depth = 1074
+  precision = 1e-15
+  underflow = 1e-307
+  fn rounded(value: F64) -> F64 { value }
+}
+
+// A number from 0 to 1, which is often at an end or very near one.
+fn any_level<C: Floating>(edit rng: Rng) -> C {
+  C.rounded(match rng.below(8) {
+    0 => [0.0, 0.25, 0.5, 1.0][rng.below(4)]
+    1 => 1.0
+    2 => 1.0 - rng.float().ldexp(-rng.below(54))
+    3 => rng.float().ldexp(-rng.below(54))
+    4 | 5 => rng.float().ldexp(-rng.below(C.depth))
+    else => rng.float()
+  })
+}
+
+fn any_paint<C: Floating>(edit rng: Rng) -> Straight<C> {
+  Straight {
+    red: any_level<C>(edit rng),
+    green: any_level<C>(edit rng),
+    blue: any_level<C>(edit rng),
+    alpha: any_level<C>(edit rng),
+  }
+}
+
+// This doesn't call `premultiplied`, since a fault there could keep faint colours out of the tests.
+fn any_colour<C: Floating>(edit rng: Rng) -> Premultiplied<C> {
+  paint = any_paint<C>(edit rng)
+  [red, green, blue] = arrays.map([paint.red, paint.green, paint.blue], channel => {
+    C.rounded(F64(channel.widen()) * F64(paint.alpha.widen()))
+  })
+
+  Premultiplied { red, green, blue, alpha: paint.alpha }
+}
+
+fn expect_near<C: Floating>(actual: Fraction, wanted: Fraction) {
+  expect actual.minus(wanted).abs().float() <= wanted.float() * C.precision + C.underflow
+}
+
+fn expect_layer<C: Floating>(actual: Layer, wanted: Layer) {
+  expect_near<C>(actual.value, wanted.value)
+  expect_near<C>(actual.alpha, wanted.alpha)
+}
+
+fn expect_conversions<C: Floating>(edit rng: Rng) {
+  paint = any_paint<C>(edit rng)
+  colour = paint.premultiplied()
+  expect colour.alpha == paint.alpha
+  for i, channel in [paint.red, paint.green, paint.blue] {
+    expect_near<C>(layers(colour)[i].value, level(channel).times(level(paint.alpha)))
+  }
+
+  back = colour.straight()
+  expect back.alpha == paint.alpha
+  for i, channel in [back.red, back.green, back.blue] {
+    expect_near<C>(level(channel), layers(colour)[i].straight())
+  }
+
+  opaque = Straight { ..paint, alpha: C.full }
+  expect opaque.premultiplied().straight() == opaque
+}
+
+test "floats of any size convert both ways" (seed: u64) {
+  var rng = random.new(seed)
+  expect_conversions<F32>(edit rng)
+  expect_conversions<F64>(edit rng)
+}
+
+fn expect_fading<C: Floating>(edit rng: Rng) {
+  (colour, opacity) = (any_colour<C>(edit rng), any_level<C>(edit rng))
+  faded = layers(colour.faded(opacity))
+  for i, layer in layers(colour) {
+    expect_near<C>(faded[i].value, layer.value.times(level(opacity)))
+    expect_near<C>(faded[i].alpha, layer.alpha.times(level(opacity)))
+  }
+}
+
+test "floats of any size fade" (seed: u64) {
+  var rng = random.new(seed)
+  expect_fading<F32>(edit rng)
+  expect_fading<F64>(edit rng)
+}
+
+fn expect_operators<C: Floating>(edit rng: Rng) {
+  (source, backdrop) = (any_colour<C>(edit rng), any_colour<C>(edit rng))
+  (tops, bottoms) = (layers(source), layers(backdrop))
+  for operator in Operator.all {
+    for i, layer in layers(source.composite(backdrop, operator)) {
+      expect_layer<C>(layer, exact.composited(tops[i], bottoms[i], operator))
+    }
+  }
+}
+
+test "each operator follows the standard for floats of any size" (seed: u64) {
+  var rng = random.new(seed)
+  expect_operators<F32>(edit rng)
+  expect_operators<F64>(edit rng)
+}
+
+fn expect_kept<C: Floating>(faint: C) {
+  paint = Straight { red: C.full, green: C.zero, blue: C.full, alpha: faint }
+  colour = Premultiplied { red: faint, green: C.zero, blue: faint, alpha: faint }
+  black = Premultiplied { red: C.zero, green: C.zero, blue: C.zero, alpha: C.full }
+  expect paint.premultiplied() == colour and colour.straight() == paint
+  expect colour.faded(C.full) == colour
+  expect colour.over(black) == Premultiplied { ..colour, alpha: C.full }
+}
+
+test "a faint colour isn't lost, down to the smallest float" {
+  for depth in 0..=F32.depth { expect_kept(F32(F64.ldexp(1.0, -depth))) }
+  for depth in 0..=F64.depth { expect_kept(F64.ldexp(1.0, -depth)) }
+}
