@@ -59,7 +59,11 @@ pub F64 is Arithmetic {
     self * (part / whole)
   }
 
-  inline fn geometric_mean(self, other: F64) -> F64 { (self * other).sqrt() }
+  // Two roots are slower than one, so they're only taken where the product would underflow.
+  inline fn geometric_mean(self, other: F64) -> F64 {
+    product = self * other
+    if product >= F64.smallest_normal() { product.sqrt() } else { @sqrt() * other.sqrt() }
+  }
 }
 
 // Divides, and rounds to the nearest whole number, with halves going up. This is the rounding rule

@@ -1,7 +1,7 @@
 // Floats of every size, judged by their relative error, so that a faint colour counts as much as a
 // bright one.
 import arrays
-import composite { Channel, Operator, Premultiplied, Straight }
+import composite { Channel, Mode, Operator, Premultiplied, Straight }
 import random { Rng }
 import ./exact { Layer, layers, level }
 import ./fraction { Fraction }
@@ -63,8 +63,9 @@ fn any_colour<C: Floating>(edit rng: Rng) -> Premultiplied<C> {
   Premultiplied { red, green, blue, alpha: paint.alpha }
 }
 
-fn expect_near<C: Floating>(actual: Fraction, wanted: Fraction) {
-  expect actual.minus(wanted).abs().float() <= wanted.float() * C.precision + C.underflow
+fn expect_near<C: Floating>(actual: Fraction, wanted: Fraction, cancellation: F64 = 0.0) {
+  allowed = wanted.float() * C.precision + C.underflow + cancellation
+  expect actual.minus(wanted).abs().float() <= allowed
 }
 
 fn expect_layer<C: Floating>(actual: Layer, wanted: Layer) {
@@ -127,6 +128,34 @@ test "each operator follows the standard for floats of any size" (seed: u64) {
   expect_operators<F64>(edit rng)
 }
 
+fn expect_mode<C: Floating>(
+  source: Premultiplied<C>,
+  backdrop: Premultiplied<C>,
+  mode: Mode,
+  operator: Operator,
+) {
+  // These two subtract, so a channel can be far smaller than the terms that were rounded.
+  overlap = F64(source.alpha.widen()) * F64(backdrop.alpha.widen())
+  cancellation = if mode is :colour_burn | :difference { overlap * F64.precision } else { 0.0 }
+  (tops, bottoms) = (layers(source), layers(backdrop))
+  for i, layer in layers(source.blend(backdrop, mode, operator)) {
+    wanted = exact.blended(tops[i], bottoms[i], mode, operator)
+    expect_near<C>(layer.value, wanted.value, cancellation)
+    expect_near<C>(layer.alpha, wanted.alpha)
+  }
+}
+
+test "each mode follows the standard for floats of any size" (seed: u64) {
+  var rng = random.new(seed)
+  for mode in Mode.all {
+    // With source-in, nothing but the overlap is left to hide an error.
+    for operator in [:source_in, Operator.all[rng.below(Operator.all.size)]] {
+      expect_mode(any_colour<F32>(edit rng), any_colour<F32>(edit rng), mode, operator)
+      expect_mode(any_colour<F64>(edit rng), any_colour<F64>(edit rng), mode, operator)
+    }
+  }
+}
+
 fn expect_kept<C: Floating>(faint: C) {
   paint = Straight { red: C.full, green: C.zero, blue: C.full, alpha: faint }
   colour = Premultiplied { red: faint, green: C.zero, blue: faint, alpha: faint }
@@ -139,4 +168,11 @@ fn expect_kept<C: Floating>(faint: C) {
 test "a faint colour isn't lost, down to the smallest float" {
   for depth in 0..=F32.depth { expect_kept(F32(F64.ldexp(1.0, -depth))) }
   for depth in 0..=F64.depth { expect_kept(F64.ldexp(1.0, -depth)) }
+}
+
+test "soft light doesn't turn a faint white black" {
+  white = Premultiplied<F64> { red: 1.0, green: 1.0, blue: 1.0, alpha: 1.0 }
+  faint = white.faded(F64.ldexp(1.0, -700))
+  expect white.blend(faint, :soft_light, :source_atop) == faint
+  expect faint.blend(white, :soft_light, :source_in) == faint
 }

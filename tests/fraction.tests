@@ -49,6 +49,16 @@ pub fn Fraction.divided_by(self, other: Fraction) -> Fraction {
   @times(Fraction { numerator: other.denominator, denominator: other.numerator })
 }
 
+// This alone isn't exact. It's too small, by up to one part in 2^128.
+pub fn Fraction.sqrt(self) -> Fraction {
+  require @numerator.sign() >= 0
+
+  Fraction {
+    numerator: @numerator.mul(@denominator).shl(256).magnitude.sqrt().to_integer(),
+    denominator: @denominator.shl(128),
+  }
+}
+
 // One minus this.
 pub fn Fraction.complement(self) -> Fraction { ratio(1).minus(self) }
 
@@ -62,5 +72,6 @@ pub fn Fraction.at_most(self, limit: Fraction) -> Fraction {
   if @is_at_most(limit) { self } else { limit }
 }
 
+expect ratio(2).sqrt().float() == F64.sqrt(2.0)
 expect Fraction(0.1).plus(Fraction(0.2)).minus(Fraction(0.3)).float() == F64.ldexp(1.0, -55)
 expect Fraction(5e-324).times(Fraction(0.5)).divided_by(Fraction(5e-324)).float() == 0.5
