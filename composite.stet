@@ -8,6 +8,7 @@ part channel, colour, operators, modes
 pub fn Premultiplied.over(self, backdrop: Premultiplied<C>) -> Premultiplied<C> {
   claim never panics
   claim if @alpha == C.zero { result == backdrop }
+  claim identical(result, @composite(backdrop, :source_over))
 
   @composite(backdrop, :source_over)
 }

@@ -2,6 +2,8 @@
 // every function with each supplied channel type. The package's users can't import it.
 import ./composite { Channel, Mode, Operator, Premultiplied, Straight }
 
+part laws/floats
+
 // Any arguments at all.
 pub data Inputs<C: Channel> {
   paint: Straight<C>,

@@ -1,0 +1,166 @@
+// What float channels give. Each law names the very float, so it holds however faint a colour is.
+
+part of proved
+
+// The laws are worded in terms of `widen` and `full`, so these pin them down.
+pub proof fn floats_widen_to_themselves(single: F32, double: F64) {
+  claim identical(single.widen(), F64(single)) and F32.zero == 0.0 and F32.full == 1.0
+  claim identical(double.widen(), double) and F64.zero == 0.0 and F64.full == 1.0
+}
+
+// These calls only choose the type. Each law is then proved for any arguments of that type.
+pub fn with_float_channels(singles: Inputs<F32>, doubles: Inputs<F64>) {
+  premultiplying_floats_multiplies(singles.paint)
+  premultiplying_floats_multiplies(doubles.paint)
+  straightening_floats_divides(singles.source)
+  straightening_floats_divides(doubles.source)
+  opaque_floats_convert_exactly(singles.paint)
+  opaque_floats_convert_exactly(doubles.paint)
+  fading_floats_multiplies(singles.source, singles.paint.alpha)
+  fading_floats_multiplies(doubles.source, doubles.paint.alpha)
+  operators_follow_the_formula_in_floats(singles.source, singles.backdrop, singles.operator)
+  operators_follow_the_formula_in_floats(doubles.source, doubles.backdrop, doubles.operator)
+}
+
+trait Floating: Channel of F64 {
+  // The language's own conversion, which the package's `nearest` can't affect.
+  spec rounded(value: F64) -> Self
+}
+
+F32 is Floating {
+  spec fn rounded(value: F64) -> F32 { F32(value) }
+}
+
+F64 is Floating {
+  spec fn rounded(value: F64) -> F64 { value }
+}
+
+fn premultiplying_floats_multiplies<C: Floating>(paint: Straight<C>) {
+  spec colour = paint.premultiplied()
+  spec alpha = paint.alpha.widen()
+
+  claim colour.alpha == paint.alpha
+  claim colour.red == C.rounded(paint.red.widen() * alpha)
+  claim colour.green == C.rounded(paint.green.widen() * alpha)
+  claim colour.blue == C.rounded(paint.blue.widen() * alpha)
+
+  prove 1.0 * alpha == alpha
+  prove min(1.0 * alpha, 1.0 * 1.0) == alpha
+  prove C.nearest(min(1.0 * alpha, 1.0 * 1.0), 1.0) == paint.alpha
+  prove paint.red.widen() * alpha <= alpha
+  prove C.rounded(paint.red.widen() * alpha) <= paint.alpha
+  prove paint.green.widen() * alpha <= alpha
+  prove C.rounded(paint.green.widen() * alpha) <= paint.alpha
+  prove paint.blue.widen() * alpha <= alpha
+  prove C.rounded(paint.blue.widen() * alpha) <= paint.alpha
+}
+
+fn straightening_floats_divides<C: Floating>(colour: Premultiplied<C>) {
+  spec paint = colour.straight()
+  spec alpha = colour.alpha.widen()
+
+  claim paint.alpha == colour.alpha
+  claim if alpha > 0.0 { paint.red == C.rounded(colour.red.widen() / alpha) }
+  claim if alpha > 0.0 { paint.green == C.rounded(colour.green.widen() / alpha) }
+  claim if alpha > 0.0 { paint.blue == C.rounded(colour.blue.widen() / alpha) }
+}
+
+fn opaque_floats_convert_exactly<C: Floating>(paint: Straight<C>) {
+  claim if paint.alpha == C.full { paint.premultiplied().straight() == paint }
+
+  premultiplying_floats_multiplies(paint)
+  straightening_floats_divides(paint.premultiplied())
+  proof times_one_is_exact(paint.red)
+  proof times_one_is_exact(paint.green)
+  proof times_one_is_exact(paint.blue)
+  if paint.alpha == C.full {
+    spec colour = paint.premultiplied()
+    prove identical(paint.alpha.widen(), 1.0)
+    prove identical(colour.alpha.widen(), 1.0)
+    prove colour.red == paint.red and colour.green == paint.green and colour.blue == paint.blue
+    proof times_one_is_exact(colour.red)
+    proof times_one_is_exact(colour.green)
+    proof times_one_is_exact(colour.blue)
+  }
+}
+
+proof fn times_one_is_exact<C: Floating>(channel: C) {
+  require C.zero <= channel <= C.full
+  claim C.rounded(channel.widen() * 1.0) == channel
+  claim C.rounded(channel.widen() / 1.0) == channel
+}
+
+fn fading_floats_multiplies<C: Floating>(colour: Premultiplied<C>, opacity: C) {
+  require C.zero <= opacity <= C.full
+
+  spec faded = colour.faded(opacity)
+
+  claim faded.alpha == C.rounded(colour.alpha.widen() * opacity.widen())
+  claim faded.red == C.rounded(colour.red.widen() * opacity.widen())
+  claim faded.green == C.rounded(colour.green.widen() * opacity.widen())
+  claim faded.blue == C.rounded(colour.blue.widen() * opacity.widen())
+}
+
+// What Porter and Duff multiply the source and the backdrop by.
+spec fn fractions(operator: Operator, sa: F64, da: F64) -> (F64, F64) {
+  match operator {
+    :clear => (0.0, 0.0)
+    :source => (1.0, 0.0)
+    :destination => (0.0, 1.0)
+    :source_over => (1.0, 1.0 - sa)
+    :destination_over => (1.0 - da, 1.0)
+    :source_in => (da, 0.0)
+    :destination_in => (0.0, sa)
+    :source_out => (1.0 - da, 0.0)
+    :destination_out => (0.0, 1.0 - sa)
+    :source_atop => (da, 1.0 - sa)
+    :destination_atop => (1.0 - da, sa)
+    :xor => (1.0 - da, 1.0 - sa)
+    :plus => (1.0, 1.0)
+  }
+}
+
+// An operator's formula, worked out in F64 and then rounded. Only `:plus` should need the limit.
+spec fn weighted<C: Floating>(source: C, backdrop: C, weights: (F64, F64)) -> C {
+  sum = source.widen() * weights.0 + backdrop.widen() * weights.1
+  if sum > 1.0 { C.full } else { C.rounded(sum) }
+}
+
+// Rounding can't take a channel past its alpha, so the package's limit on it changes nothing.
+proof fn weighted_channel<C: Floating>(s: C, sa: C, d: C, da: C, weights: (F64, F64)) {
+  require C.zero <= s <= sa <= C.full, C.zero <= d <= da <= C.full
+  require 0.0 <= weights.0 <= 1.0, 0.0 <= weights.1 <= 1.0
+
+  spec full = C.full.widen()
+  spec sum = s.widen() * weights.0 + d.widen() * weights.1
+
+  claim C.nearest(min(sum, full * full), full) == weighted(s, d, weights)
+  claim C.zero <= weighted(s, d, weights) <= weighted(sa, da, weights) <= C.full
+
+  prove 0.0 <= sum <= 3.0
+}
+
+fn operators_follow_the_formula_in_floats<C: Floating>(
+  source: Premultiplied<C>,
+  backdrop: Premultiplied<C>,
+  operator: Operator,
+) {
+  // `composite` has its own claim about a transparent source.
+  require source.alpha != C.zero
+
+  spec weights = fractions(operator, source.alpha.widen(), backdrop.alpha.widen())
+  spec colour = source.composite(backdrop, operator)
+
+  claim colour.alpha == weighted(source.alpha, backdrop.alpha, weights) by { cases operator }
+  claim colour.red == weighted(source.red, backdrop.red, weights) by { cases operator }
+  claim colour.green == weighted(source.green, backdrop.green, weights) by { cases operator }
+  claim colour.blue == weighted(source.blue, backdrop.blue, weights) by { cases operator }
+
+  spec full = C.full.widen()
+  prove identical(full, 1.0) and identical(full * full, 1.0)
+  prove 0.0 <= weights.0 <= 1.0 and 0.0 <= weights.1 <= 1.0
+  proof weighted_channel(source.alpha, source.alpha, backdrop.alpha, backdrop.alpha, weights)
+  proof weighted_channel(source.red, source.alpha, backdrop.red, backdrop.alpha, weights)
+  proof weighted_channel(source.green, source.alpha, backdrop.green, backdrop.alpha, weights)
+  proof weighted_channel(source.blue, source.alpha, backdrop.blue, backdrop.alpha, weights)
+}
