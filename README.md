@@ -44,12 +44,18 @@ those.
 `over`, they aren't associative in general, so apply them from the bottom layer up.
 
 **Rounding:** a formula is worked out in a wider type, and rounded to a channel once, at the end.
-Integers go to the nearest step, and halves go up. Soft light can be a further 0.006 of a step off.
+Integers go to the nearest step, and halves go up. Soft light also rounds on the way, so it can be
+a further 1.5 / full of a step off, which is 0.006 for `u8`.
 
 ## Your own channel type
 Give its zero, its full value, and the way to and from a `Wide` type that does its arithmetic. `Int`
 suits channels of up to 20 bits, and `F64` is supplied too. For other arithmetic, make a distinct
 number that is `Arithmetic`, as tests/own_channels.tests does.
+
+An integer channel that uses `Int` and `rounded_quotient` rounds as the supplied ones do, whether its
+full is odd or even. With another rule for halves, or with arithmetic that keeps the default
+`times_fraction_before_rounding`, colour dodge and colour burn can be a further 1 / full of a step
+off.
 
 ```stet
 import local/composite { Channel, Premultiplied, rounded_quotient }

@@ -28,6 +28,13 @@ pub trait Arithmetic: Number {
   // self * part / whole, where `whole` is positive.
   times_fraction(self, part: Self, whole: Self) -> Self uses nothing
 
+  // The same, for a term of a sum that will be rounded to a multiple of `step`. Rounding twice can
+  // turn what's just under half a step into a half, so an integer type should avoid that as Int
+  // does.
+  times_fraction_before_rounding(self, part: Self, whole: Self, _step: Self) -> Self uses nothing {
+    @times_fraction(part, whole)
+  }
+
   // The square root of self * other.
   geometric_mean(self, other: Self) -> Self uses nothing
 }
@@ -40,6 +47,12 @@ pub Int is Arithmetic {
 
     prove if self >= 0 and 0 <= part <= whole { 0 <= self * part <= self * whole }
     rounded_quotient(self * part, whole)
+  }
+
+  // The sum goes up once it reaches half a step. Half of an even step is a whole number, which
+  // rounding down never reaches early. Half of an odd one is where rounding to the nearest goes up.
+  inline fn times_fraction_before_rounding(self, part: Int, whole: Int, step: Int) -> Int {
+    if step % 2 == 0 { self * part / whole } else { rounded_quotient(self * part, whole) }
   }
 
   // The product may not fit in an Int, but its root is well within a float's precision.

@@ -67,7 +67,7 @@ inline fn colour_dodge<C: Channel>(light: Layer<C>, base: Layer<C>) -> C.Wide {
   if base.value == 0 { return 0 }
   lit = base.value.times(light.alpha)
   if lit >= light.headroom().times(base.alpha) { return light.alpha.times(base.alpha) }
-  light.alpha.times_fraction(lit, light.headroom())
+  light.alpha.times_fraction_before_rounding(lit, light.headroom(), C.full.widen())
 }
 
 // In straight colour, this is 1 - (1 - base) / light, down to 0. White stays white under any light.
@@ -79,7 +79,7 @@ inline fn colour_burn<C: Channel>(light: Layer<C>, base: Layer<C>) -> C.Wide {
   burnt = base.headroom().times(light.alpha)
   lit = light.value.times(base.alpha)
   if burnt >= lit { return 0 }
-  light.alpha.times_fraction(lit - burnt, light.value)
+  light.alpha.times_fraction_before_rounding(lit - burnt, light.value, C.full.widen())
 }
 
 // Multiplies if the light is in the darker half of its range, and screens if it's in the brighter.

@@ -1,0 +1,171 @@
+// How integer channels with any number of steps round, judged by exact fractions.
+import arrays
+import composite { Arithmetic, Channel, Mode, Operator, Premultiplied, rounded_quotient }
+import random { Rng }
+import ./exact { layers }
+import ./fraction { Fraction, ratio }
+
+// A channel whose full is n.
+data Steps<n> { count: Int }
+Steps is Ordered
+
+Steps<n> is Channel {
+  Wide = Int
+  zero = Steps<n> { count: 0 }
+  full = Steps<n> { count: n }
+  fn widen(self) -> Int { @count }
+  fn nearest(numerator: Int, denominator: Int) -> Steps<n> {
+    Steps<n> { count: rounded_quotient(numerator, denominator) }
+  }
+}
+
+fn grey<C: Channel>(level: C, alpha: C) -> Premultiplied<C> {
+  Premultiplied { red: level, green: level, blue: level, alpha }
+}
+
+fn grey_steps<C: Channel of Int>(level: Int, alpha: Int) -> Premultiplied<C> {
+  grey(C.nearest(level, 1), C.nearest(alpha, 1))
+}
+
+// By how many steps the result's red is above the standard's.
+fn error<C: Channel>(
+  source: Premultiplied<C>,
+  backdrop: Premultiplied<C>,
+  mode: Mode,
+  operator: Operator,
+) -> Fraction {
+  wanted = exact.blended(layers(source)[0], layers(backdrop)[0], mode, operator)
+  actual = exact.level(source.blend(backdrop, mode, operator).red)
+  actual.minus(wanted.value).times(Fraction(F64(C.full.widen())))
+}
+
+fn expect_rounded<C: Channel of Int>(
+  source: Premultiplied<C>,
+  backdrop: Premultiplied<C>,
+  mode: Mode,
+  operator: Operator = :source_over,
+) {
+  steps = error(source, backdrop, mode, operator)
+  if mode is :soft_light {
+    expect steps.abs().is_at_most(ratio(1, 2).plus(ratio(3, 2 * C.full.widen())))
+  } else {
+    // Halves go up.
+    expect steps.is_at_most(ratio(1, 2)) and not steps.is_at_most(ratio(-1, 2))
+  }
+}
+
+fn all_greys<C: Channel>(full: Int, channel: fn(Int) -> C) -> List<Premultiplied<C>> {
+  var greys = List<Premultiplied<C>>()
+  for alpha in 0..=full {
+    for level in 0..=alpha { greys.push(grey(channel(level), channel(alpha))) }
+  }
+
+  greys
+}
+
+fn expect_all_rounded<C: Channel of Int>(mode: Mode, operator: Operator = :source_over) {
+  greys = all_greys(C.full.widen(), count => C.nearest(count, 1))
+  for source in greys {
+    for backdrop in greys { expect_rounded(source, backdrop, mode, operator) }
+  }
+}
+
+// With so few steps, a rounding on the way often changes the result, and ties are common.
+test "every pair of colours is rounded as promised, in a channel with few steps" {
+  mode = each(Mode.all)
+  for operator in Operator.all {
+    expect_all_rounded<Steps<1>>(mode, operator)
+    expect_all_rounded<Steps<4>>(mode, operator)
+  }
+
+  expect_all_rounded<Steps<7>>(mode)
+  expect_all_rounded<Steps<10>>(mode)
+}
+
+fn expect_any_rounded<C: Channel of Int>(edit rng: Rng) {
+  [source, backdrop] = arrays.map([0, 1], _ => {
+    alpha = rng.below(C.full.widen() + 1)
+    grey_steps<C>(rng.below(alpha + 1), alpha)
+  })
+
+  for mode in Mode.all {
+    expect_rounded(source, backdrop, mode)
+    expect_rounded(source, backdrop, mode, Operator.all[rng.below(Operator.all.size)])
+  }
+}
+
+test "a channel with many steps is rounded as promised" (seed: u64) {
+  var rng = random.new(seed)
+  expect_any_rounded<Steps<219>>(edit rng)
+  expect_any_rounded<u8>(edit rng)
+  expect_any_rounded<Steps<32_768>>(edit rng)
+  expect_any_rounded<u16>(edit rng)
+  expect_any_rounded<Steps<1_048_576>>(edit rng)
+}
+
+test "a colour burn that's just under a half rounds down, though full is even" {
+  light = grey_steps<Steps<32_768>>(11_326, 11_327)
+  base = grey_steps<Steps<32_768>>(16_385, 32_768)
+  expect light.blend(base, :colour_burn).red.count == 16_384  // The formula gives 16,384.49998...
+}
+
+// This has an even full, and arithmetic that keeps the default `times_fraction_before_rounding`.
+type OwnArithmetic = distinct Int
+
+OwnArithmetic is Arithmetic {
+  fn times(self, other: OwnArithmetic) -> OwnArithmetic { self * Int(other) }
+
+  fn times_fraction(self, part: OwnArithmetic, whole: OwnArithmetic) -> OwnArithmetic {
+    OwnArithmetic(Int(self).times_fraction(Int(part), Int(whole)))
+  }
+
+  fn geometric_mean(self, other: OwnArithmetic) -> OwnArithmetic {
+    OwnArithmetic(Int(self).geometric_mean(Int(other)))
+  }
+}
+
+type Tenths = distinct u8
+
+Tenths is Channel {
+  Wide = OwnArithmetic
+  zero = 0
+  full = 10
+  fn widen(self) -> OwnArithmetic { OwnArithmetic(Int(self)) }
+  fn nearest(numerator: OwnArithmetic, denominator: OwnArithmetic) -> Tenths {
+    Tenths(u8(rounded_quotient(Int(numerator), Int(denominator))))
+  }
+}
+
+// This has an even full too, and its halves go down.
+type TenthsDown = distinct u8
+
+TenthsDown is Channel {
+  Wide = Int
+  zero = 0
+  full = 10
+  fn widen(self) -> Int { Int(self) }
+  fn nearest(numerator: Int, denominator: Int) -> TenthsDown {
+    TenthsDown(u8((numerator + (denominator - 1) / 2) / denominator))
+  }
+}
+
+fn expect_all_within<C: Channel>(greys: [Premultiplied<C>], mode: Mode, allowed: Fraction) {
+  for source in greys {
+    for backdrop in greys {
+      expect error(source, backdrop, mode, :source_over).abs().is_at_most(allowed)
+    }
+  }
+}
+
+test "with other arithmetic or another rule for halves, dodge and burn add 1 / full at most" {
+  mode = each(Mode.all)
+  further = match mode {
+    :colour_dodge | :colour_burn => ratio(1, 10)
+    :soft_light => ratio(3, 20)
+    else => ratio(0)
+  }
+
+  allowed = ratio(1, 2).plus(further)
+  expect_all_within(all_greys(10, count => Tenths(u8(count))), mode, allowed)
+  expect_all_within(all_greys(10, count => TenthsDown(u8(count))), mode, allowed)
+}
