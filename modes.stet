@@ -19,10 +19,10 @@ pub type Mode =
   | exclusion
 
 // One premultiplied channel of a colour that isn't transparent, with that colour's alpha.
-type Layer<C: Channel> { value: C.Wide, alpha: C.Wide }
+internal type Layer<C: Channel> { value: C.Wide, alpha: C.Wide }
   claim 0 <= @value <= @alpha <= C.full.widen() and @alpha > 0
 
-inline fn Layer.new(value: C, alpha: C) -> Layer<C> {
+internal inline fn Layer.new(value: C, alpha: C) -> Layer<C> {
   proved require C.zero <= value <= alpha <= C.full, alpha != C.zero
 
   Layer { value: value.widen(), alpha: alpha.widen() }
@@ -36,7 +36,7 @@ inline fn Layer.headroom(self) -> C.Wide { @alpha - @value }
 // The standard gives its formulas for straight colour. These are multiplied through by the alphas,
 // so that no colour has to be made straight, and arranged so that a float can't round to below
 // zero.
-inline fn Mode.overlap<C: Channel>(self, source: Layer<C>, backdrop: Layer<C>) -> C.Wide {
+internal inline fn Mode.overlap<C: Channel>(self, source: Layer<C>, backdrop: Layer<C>) -> C.Wide {
   claim never panics
   claim is_safe_to_sum<C>(result)
 

@@ -1,8 +1,8 @@
 // A generic function's claims are only proved for the types that it's used with. So this file uses
 // every function with each supplied channel type. The package's users can't import it.
-import ./composite { Channel, Mode, Operator, Premultiplied, Straight }
+import ./composite { Channel, Layer, Mode, Operator, Premultiplied, Straight }
 
-part laws/floats
+part laws/floats, laws/modes
 
 // Any arguments at all.
 pub data Inputs<C: Channel> {
@@ -66,8 +66,10 @@ pub fn with_integer_channels(bytes: Inputs<u8>, words: Inputs<u16>, component: C
 
 // These calls only choose the type. Each law is then proved for any arguments of that type.
 fn use_integer_laws<C: Channel of Int>(inputs: Inputs<C>, component: Component) {
-  Inputs { paint, source, backdrop, operator, .. } = inputs
+  Inputs { paint, source, backdrop, mode, operator } = inputs
   operators_round_to_nearest(source, backdrop, operator, component)
+  modes_only_colour_the_overlap(source, backdrop, mode, operator)
+  modes_round_to_nearest(source, backdrop, mode, operator, component)
   regrouping_costs_two_steps_at_most(source, backdrop, source, component)
   fading_rounds_to_nearest(source, paint.alpha, component)
   premultiplying_rounds_to_nearest(paint)
@@ -76,13 +78,17 @@ fn use_integer_laws<C: Channel of Int>(inputs: Inputs<C>, component: Component) 
   premultiplying_loses_more_at_low_alpha(paint)
 }
 
-spec fn level<C: Channel of Int>(colour: Premultiplied<C>, component: Component) -> Int {
+spec fn channel_of<C: Channel>(colour: Premultiplied<C>, component: Component) -> C {
   match component {
-    :red => colour.red.widen()
-    :green => colour.green.widen()
-    :blue => colour.blue.widen()
-    :alpha => colour.alpha.widen()
+    :red => colour.red
+    :green => colour.green
+    :blue => colour.blue
+    :alpha => colour.alpha
   }
+}
+
+spec fn level<C: Channel of Int>(colour: Premultiplied<C>, component: Component) -> Int {
+  channel_of(colour, component).widen()
 }
 
 // Whether no whole number is nearer than `rounded` to numerator / denominator.
