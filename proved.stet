@@ -1,8 +1,8 @@
 // A generic function's claims are only proved for the types that it's used with. So this file uses
 // every function with each supplied channel type. The package's users can't import it.
-import ./composite { Channel, Layer, Mode, Operator, Premultiplied, Straight }
+import ./composite { Arithmetic, Channel, Layer, Mode, Operator, Premultiplied, Straight }
 
-part laws/floats, laws/modes
+part laws/floats, laws/modes, laws/soft_light
 
 // Any arguments at all.
 pub data Inputs<C: Channel> {
@@ -70,6 +70,7 @@ fn use_integer_laws<C: Channel of Int>(inputs: Inputs<C>, component: Component) 
   operators_round_to_nearest(source, backdrop, operator, component)
   modes_only_colour_the_overlap(source, backdrop, mode, operator)
   modes_round_to_nearest(source, backdrop, mode, operator, component)
+  soft_light_rounds_nearly_to_nearest(source, backdrop, operator, component, root: 0)
   regrouping_costs_two_steps_at_most(source, backdrop, source, component)
   fading_rounds_to_nearest(source, paint.alpha, component)
   premultiplying_rounds_to_nearest(paint)
