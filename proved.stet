@@ -1,6 +1,8 @@
 // A generic function's claims are only proved for the types that it's used with. So this file uses
 // every function with each supplied channel type. The package's users can't import it.
-import ./composite { Arithmetic, Channel, Layer, Mode, Operator, Premultiplied, Straight }
+import ./composite {
+  Arithmetic, Channel, Layer, Mode, Operator, Premultiplied, Straight, rounded_quotient,
+}
 
 part laws/floats, laws/modes, laws/soft_light
 
@@ -23,6 +25,25 @@ pub fn with_supplied_channels(
   use_everything(words)
   use_everything(singles)
   use_everything(doubles)
+}
+
+// The widest channel that Int is said to suit, written as README.md tells a user to. Unlike the
+// supplied ones, its full is even.
+pub type TwentyBit = distinct u32
+
+pub TwentyBit is Channel {
+  Wide = Int
+  zero = 0
+  full = 1_048_576
+  fn widen(self) -> Int { Int(self) }
+  inline fn nearest(numerator: Int, denominator: Int) -> TwentyBit {
+    TwentyBit(u32(rounded_quotient(numerator, denominator)))
+  }
+}
+
+pub fn with_own_channel(inputs: Inputs<TwentyBit>, component: Component) {
+  use_everything(inputs)
+  use_integer_laws(inputs, component)
 }
 
 fn use_everything<C: Channel>(inputs: Inputs<C>) {
