@@ -4,7 +4,7 @@ import ./composite {
   Arithmetic, Channel, Layer, Mode, Operator, Premultiplied, Straight, rounded_quotient,
 }
 
-part laws/floats, laws/modes, laws/soft_light
+part laws/floats, laws/modes, laws/soft_light, laws/stacks
 
 // Any arguments at all.
 pub data Inputs<C: Channel> {
@@ -93,6 +93,7 @@ fn use_integer_laws<C: Channel of Int>(inputs: Inputs<C>, component: Component) 
   modes_round_to_nearest(source, backdrop, mode, operator, component)
   soft_light_rounds_nearly_to_nearest(source, backdrop, operator, component, root: 0)
   regrouping_costs_two_steps_at_most(source, backdrop, source, component)
+  regrouping_costs_two_steps_a_layer<C>(:layer(source), :layer(source), component)
   fading_rounds_to_nearest(source, paint.alpha, component)
   premultiplying_rounds_to_nearest(paint)
   straightening_rounds_to_nearest(source)

@@ -1,0 +1,102 @@
+// Flattens as many layers as a painting has, in groups.
+import composite { Channel, Premultiplied, Straight }
+import random { Rng }
+import ./exact { Layer }
+import ./fraction { Fraction, ratio }
+
+// Most layers are faint, since a few strong ones would hide the errors of all those below.
+fn any_layers<C: Channel>(
+  edit rng: Rng,
+  opacity: F64,
+  channel: fn(F64) -> C,
+) -> List<Premultiplied<C>> {
+  count = 2 + rng.below(63)
+  strongest = [0.01, 0.05, 0.25, 1.0][rng.below(4)]
+  List.filled_by(count, _ => {
+    paint = Straight {
+      red: channel(rng.float()),
+      green: channel(0.0),
+      blue: channel(1.0),
+      alpha: channel(opacity * if rng.below(count) == 0 { 1.0 } else { rng.float() * strongest }),
+    }
+
+    paint.premultiplied()
+  })
+}
+
+type Grouping = bottom_up | top_down | halves | anyhow
+
+// The layers are from the top down.
+fn flattened<C: Channel>(
+  layers: [Premultiplied<C>],
+  grouping: Grouping,
+  edit rng: Rng,
+) -> Premultiplied<C> {
+  if layers is [only] { return only }
+  split = match grouping {
+    :bottom_up => 1
+    :top_down => layers.size - 1
+    :halves => layers.size / 2
+    :anyhow => 1 + rng.below(layers.size - 1)
+  }
+
+  upper = flattened(layers[..split], grouping, edit rng)
+  upper.over(flattened(layers[split..], grouping, edit rng))
+}
+
+// The red, green and blue that the layers would give with no rounding.
+fn unrounded<C: Channel>(layers: [Premultiplied<C>]) -> List<Layer> {
+  var stack = exact.layers(Premultiplied<C>.transparent())
+  for colour in reverse layers {
+    for i, top in exact.layers(colour) {
+      stack[i] = Layer {
+        value: top.value.plus(stack[i].value.times(top.alpha.complement())),
+        alpha: top.alpha.plus(stack[i].alpha.times(top.alpha.complement())),
+      }
+    }
+  }
+
+  stack
+}
+
+// `allowed` is the error for each `over`, given the exact alpha of the whole stack.
+fn expect_close<C: Channel>(
+  edit rng: Rng,
+  opacity: F64,
+  channel: fn(F64) -> C,
+  allowed: fn(Fraction) -> Fraction,
+) {
+  layers = any_layers(edit rng, opacity, channel)
+  wanted = unrounded(layers)
+  limit = allowed(wanted[0].alpha).times(ratio(layers.size - 1))
+  for grouping in Grouping.all {
+    for i, actual in exact.layers(flattened(layers, grouping, edit rng)) {
+      expect actual.value.minus(wanted[i].value).abs().is_at_most(limit)
+      expect actual.alpha.minus(wanted[i].alpha).abs().is_at_most(limit)
+    }
+  }
+}
+
+test "up to 64 integer layers, grouped in any way, lose a step each at most" (seed: u64) {
+  var rng = random.new(seed)
+  expect_close(edit rng, 1.0, level => u8((level * 255.0).round()), _ => ratio(1, 255))
+  expect_close(edit rng, 1.0, level => u16((level * 65_535.0).round()), _ => ratio(1, 65_535))
+}
+
+test "up to 64 float layers, grouped in any way, lose little of their alpha each" (seed: u64) {
+  var rng = random.new(seed)
+  opacity = [1.0, 1e-20][rng.below(2)]
+  expect_close(edit rng, opacity, level => F32(level), alpha => alpha.times(Fraction(1.2e-7)))
+  expect_close(edit rng, opacity, level => level, alpha => alpha.times(Fraction(1e-15)))
+}
+
+// Each veil darkens the grey by just under half a step, which rounds to nothing.
+test "the difference between two groupings of bytes does grow with the number of layers" {
+  veil = Premultiplied<u8> { red: 0, green: 0, blue: 0, alpha: 1 }
+  grey = Premultiplied<u8> { red: 127, green: 127, blue: 127, alpha: 255 }
+  layers = List.filled(48, veil) + [grey]
+  var rng = random.new(0)
+  expect flattened(layers, :bottom_up, edit rng).red == 127
+  expect flattened(layers, :top_down, edit rng).red == 103
+  expect (unrounded(layers)[0].value.float() * 255.0).round() == 105.0
+}
