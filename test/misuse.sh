@@ -1,0 +1,62 @@
+#!/bin/sh
+# Checks that a straight colour can't be used as a premultiplied one, or the other way round.
+#
+# Each case is a program that must be refused, and the same one with a conversion, which must pass.
+# So a case can't be refused for some other reason, such as a function that was renamed.
+set -eu
+
+mkdir -p tmp
+folder=$(mktemp -d tmp/misuse_XXXXXX)
+trap 'rm -rf "$folder"' EXIT
+
+check() {
+  cat > "$folder/main.stet" <<END
+import composite { Premultiplied, Straight }
+
+pub fn attempt(paint: Straight<u8>, layer: Premultiplied<u8>) {
+  _ = (paint, layer)
+  $1
+}
+END
+  stet check "$folder/main.stet" > "$folder/report" 2>&1
+}
+
+fail() {
+  echo "$1"
+  cat "$folder/report"
+  exit 1
+}
+
+# The arguments are the error's code, the misuse and the right way.
+refused() {
+  if check "$2"; then fail "This compiles, and shouldn't: $2"; fi
+  grep -q "main.stet:5:.*error: $1:" "$folder/report" || fail "This should be a $1 error: $2"
+  check "$3" || fail "This should compile: $3"
+}
+
+refused type-mismatch '_ = layer.over(paint)' '_ = layer.over(paint.premultiplied())'
+refused type-mismatch '_ = layer.composite(paint, :xor)' \
+  '_ = layer.composite(paint.premultiplied(), :xor)'
+refused type-mismatch '_ = layer.blend(paint, :screen)' \
+  '_ = layer.blend(paint.premultiplied(), :screen)'
+
+refused unknown-member '_ = paint.over(layer)' '_ = paint.premultiplied().over(layer)'
+refused unknown-member '_ = paint.composite(layer, :xor)' \
+  '_ = paint.premultiplied().composite(layer, :xor)'
+refused unknown-member '_ = paint.blend(layer, :screen)' \
+  '_ = paint.premultiplied().blend(layer, :screen)'
+refused unknown-member '_ = paint.faded(128)' '_ = paint.premultiplied().faded(128)'
+
+# Neither conversion can be done twice.
+refused unknown-member '_ = layer.premultiplied()' '_ = layer.straight().premultiplied()'
+refused unknown-member '_ = paint.straight()' '_ = paint.premultiplied().straight()'
+
+refused type-mismatch '_ = List<Premultiplied<u8>>() + [paint]' \
+  '_ = List<Premultiplied<u8>>() + [paint.premultiplied()]'
+refused type-mismatch '_ = List<Straight<u8>>() + [layer]' \
+  '_ = List<Straight<u8>>() + [layer.straight()]'
+refused not-comparable '_ = paint == layer' '_ = paint == layer.straight()'
+refused type-mismatch '_ = Premultiplied<u8> { ..paint, red: 0 }' \
+  '_ = Premultiplied<u8> { ..paint.premultiplied(), red: 0 }'
+refused type-mismatch '_ = Straight<u8> { ..layer, red: 0 }' \
+  '_ = Straight<u8> { ..layer.straight(), red: 0 }'
