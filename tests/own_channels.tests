@@ -1,5 +1,7 @@
 // Channel types such as a user would bring.
-import composite { Arithmetic, Channel, Mode, Operator, Premultiplied, rounded_quotient }
+import composite { Arithmetic, Channel, Mode, Operator, Premultiplied, Straight, rounded_quotient }
+import sim
+import tasks
 import ./model
 import ./samples { Sample, pixel }
 
@@ -57,6 +59,19 @@ Deep is Channel {
   }
 }
 
+// A channel that uses F64's arithmetic, and whose full isn't 1 there.
+type Percent = distinct u8
+
+Percent is Channel {
+  Wide = F64
+  zero = 0
+  full = 100
+  fn widen(self) -> F64 { F64(u8(self)) }
+  fn nearest(numerator: F64, denominator: F64) -> Percent {
+    Percent(u8((numerator / denominator).round()))
+  }
+}
+
 // Spreads a word evenly from 0 to full.
 fn scaled(word: u16, full: Int) -> Int { Int(word) * full / 65_535 }
 
@@ -84,6 +99,43 @@ test "a channel with its own arithmetic follows the standard" (source: Sample, b
   expect_standard(source, backdrop, word => Deep(u32(scaled(word, 0xffff_ffff))))
 }
 
+test "a channel with F64's arithmetic follows the standard" (source: Sample, backdrop: Sample) {
+  expect_standard(source, backdrop, word => Percent(u8(scaled(word, 100))))
+}
+
+// The error is in steps.
+fn expect_nearest<C: Channel>(actual: C, wanted: F64) {
+  expect (F64(actual.widen()) - wanted).abs() < 0.500_01
+}
+
+fn expect_converts_and_fades<C: Channel>(sample: Sample, channel: fn(u16) -> C) {
+  (level, alpha, opacity) = (channel(sample.red), channel(sample.alpha), channel(sample.blue))
+  full = F64(C.full.widen())
+  colour = Straight { red: level, green: C.zero, blue: C.full, alpha }.premultiplied()
+  expect colour.green == C.zero and colour.blue == alpha and colour.alpha == alpha
+  expect_nearest(colour.red, F64(level.widen()) * F64(alpha.widen()) / full)
+
+  faded = colour.faded(opacity)
+  expect_nearest(faded.red, F64(colour.red.widen()) * F64(opacity.widen()) / full)
+  expect_nearest(faded.alpha, F64(alpha.widen()) * F64(opacity.widen()) / full)
+
+  paint = colour.straight()
+  if alpha == C.zero {
+    expect paint == Straight { red: C.zero, green: C.zero, blue: C.zero, alpha }
+  } else {
+    expect_nearest(paint.red, F64(colour.red.widen()) * full / F64(alpha.widen()))
+  }
+
+  expect paint.premultiplied() == colour
+}
+
+test "each of these channels converts and fades to the nearest step" (sample: Sample) {
+  expect_converts_and_fades(sample, word => Fixed(scaled(word, 1_048_576)))
+  expect_converts_and_fades(sample, word => Video { level: u8(16 + scaled(word, 219)) })
+  expect_converts_and_fades(sample, word => Deep(u32(scaled(word, 0xffff_ffff))))
+  expect_converts_and_fades(sample, word => Percent(u8(scaled(word, 100))))
+}
+
 test "the largest products of a 20-bit channel fit in an Int" {
   (light, base) = (each(0, 32_767, 65_534, 65_535), each(1, 8_192, 16_383, 16_384, 65_534, 65_535))
   source = Sample { red: u16(light), green: 0, blue: 0, alpha: 65_535 }
@@ -96,4 +148,26 @@ test "a value outside a channel's own range is refused" {
   expect Premultiplied.checked(black, black, white, white) is not none
   expect Premultiplied.checked(Video { level: 15 }, black, black, white) is none
   expect Premultiplied.checked(black, black, black, Video { level: 236 }) is none
+}
+
+// Its `nearest` is a step too low, which takes black below zero.
+type Faulty = distinct Int
+
+Faulty is Channel {
+  Wide = Int
+  zero = 0
+  full = 100
+  fn widen(self) -> Int { Int(self) }
+  fn nearest(numerator: Int, denominator: Int) -> Faulty {
+    Faulty(rounded_quotient(numerator, denominator) - 1)
+  }
+}
+
+test "a faulty channel panics, and doesn't make an invalid colour" {
+  paint = Straight<Faulty> { red: 0, green: 50, blue: 50, alpha: 100 }
+  colour = Premultiplied<Faulty> { red: 0, green: 50, blue: 50, alpha: 100 }
+  sim.allow_panics(3)
+  expect tasks.isolated(() => paint.premultiplied()) fails _
+  expect tasks.isolated(() => colour.straight()) fails _
+  expect tasks.isolated(() => colour.over(colour)) fails _
 }
