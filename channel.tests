@@ -4,6 +4,11 @@ test "an integer channel rounds to the nearest step, with halves going up" {
   expect u16.nearest(32_767, 65_535) == 0 and u16.nearest(32_768, 65_535) == 1
 }
 
+test "Int's arithmetic rounds to the nearest" {
+  expect Int(2).times_fraction(2, 3) == 1 and Int(5).times_fraction(1, 3) == 2
+  expect Int(2).geometric_mean(3) == 2 and Int(2).geometric_mean(4) == 3
+}
+
 fn survives_widening<C: Channel>(channel: C) -> Bool {
   full = C.full.widen()
   C.nearest(channel.widen().times(full), full) == channel

@@ -66,6 +66,9 @@ pub fn Straight.premultiplied(self) -> Premultiplied<C> {
 // Divides each channel by the alpha. A fully transparent colour becomes transparent black.
 pub fn Premultiplied.straight(self) -> Straight<C> {
   claim never panics
+  claim if @alpha == C.zero {
+    [result.red, result.green, result.blue, result.alpha].all(channel => channel == C.zero)
+  }
 
   if @alpha == C.zero {
     return Straight { red: C.zero, green: C.zero, blue: C.zero, alpha: C.zero }
