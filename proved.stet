@@ -211,6 +211,8 @@ fn regrouping_costs_two_steps_at_most<C: Channel of Int>(
   spec lower_error = over_error(middle, bottom, component)
   proof scaled_error(upper_error, level(bottom, component), full)
   proof scaled_error(lower_error, uncovered, full)
+
+  // The difference is the sum of those five errors.
   prove (
     level(top.over(middle).over(bottom), component)
       - level(top.over(middle.over(bottom)), component)

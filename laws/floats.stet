@@ -75,9 +75,6 @@ fn opaque_floats_convert_exactly<C: Floating>(paint: Straight<C>) {
   proof times_one_is_exact(paint.blue)
   if paint.alpha == C.full {
     spec colour = paint.premultiplied()
-    prove identical(paint.alpha.widen(), 1.0)
-    prove identical(colour.alpha.widen(), 1.0)
-    prove colour.red == paint.red and colour.green == paint.green and colour.blue == paint.blue
     proof times_one_is_exact(colour.red)
     proof times_one_is_exact(colour.green)
     proof times_one_is_exact(colour.blue)

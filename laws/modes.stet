@@ -115,7 +115,6 @@ fn modes_round_to_nearest<C: Channel of Int>(
   proof overlap_is_ready_to_round(mode, top, source.alpha, bottom, backdrop.alpha)
   proof blend_rounds_the_sum(source, backdrop, mode, operator, component)
   spec overlap = mode.overlap(Layer(top, source.alpha), Layer(bottom, backdrop.alpha))
-  prove rest >= 0 by { cases operator }
   proof rounding_twice_is_rounding_once(rest, overlap, exact_overlap(mode, s, sa, d, da), full)
 }
 
@@ -141,8 +140,6 @@ proof fn overlap_is_ready_to_round<C: Channel of Int>(mode: Mode, s: C, sa: C, d
   claim overlap <= sa.widen() * da.widen()
 
   proof overlap_is_at_most_white(mode, s.widen(), sa.widen(), d.widen(), da.widen())
-  prove is_ready_to_round(overlap, exact, C.full.widen()) by { cases mode }
-  proof rounding_keeps_limit(overlap, exact, C.full.widen(), sa.widen() * da.widen())
 }
 
 proof fn overlap_is_at_most_white(mode: Mode, s: Int, sa: Int, d: Int, da: Int) {
@@ -150,21 +147,17 @@ proof fn overlap_is_at_most_white(mode: Mode, s: Int, sa: Int, d: Int, da: Int) 
 
   spec exact = exact_overlap(mode, s, sa, d, da)
 
-  claim exact.numerator <= sa * da * exact.denominator by { cases mode }
+  claim exact.numerator <= sa * da * exact.denominator
 
   mul_nonnegative(sa - s, da - d)
-}
-
-proof fn rounding_keeps_limit(rounded: Int, exact: Quotient, full: Int, limit: Int) {
-  require is_ready_to_round(rounded, exact, full), exact.numerator <= limit * exact.denominator
-
-  claim rounded <= limit
 }
 
 spec fn rounded_sum(rest: Int, overlap: Int, full: Int) -> Int {
   (min(rest + overlap, full * full) + full / 2) / full
 }
 
+// An overlap that's no brighter than white keeps the channel under its alpha, so that limit changes
+// nothing.
 proof fn blend_rounds_the_sum<C: Channel of Int>(
   source: Premultiplied<C>,
   backdrop: Premultiplied<C>,

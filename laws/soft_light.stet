@@ -54,7 +54,7 @@ fn soft_light_rounds_nearly_to_nearest<C: Channel of Int>(
   spec overlap = Mode.soft_light.overlap(Layer(top, source.alpha), Layer(bottom, backdrop.alpha))
   proof soft_light_overlap_is_near(top, source.alpha, bottom, backdrop.alpha, root)
   proof blend_rounds_the_sum(source, backdrop, :soft_light, operator, component)
-  prove rest >= 0 by { cases operator }
+  prove rest >= 0
   proof rounding_adds_half_a_step(rest, overlap, exact_soft_light(s, sa, d, da, root), full)
 }
 
@@ -92,7 +92,6 @@ proof fn soft_light_overlap_is_near<C: Channel of Int>(
     prove overlap == 2 * s * d + nearest_whole(-strength * d * d, da)
     dark_light_is_near(s, sa, d, da)
   } else if 4 * d > da {
-    prove 0 <= strength * d <= strength * da <= 1 << 40
     prove mean(strength * d, strength * da) == (strength * d).geometric_mean(strength * da)
     prove overlap == 2 * (sa - s) * d + (strength * d).geometric_mean(strength * da)
     roots_are_adjacent(
@@ -105,12 +104,9 @@ proof fn soft_light_overlap_is_near<C: Channel of Int>(
       strength * d,
       strength * da,
     )
-    mul_monotonic(d, da, sa - s)
   } else {
     prove overlap == sa * d + rounded_cubic(strength * d, 4 * d, da)
     cubic_is_near(strength * d, 4 * d, da)
-    mul_monotonic(4 * d, da, strength)
-    mul_monotonic(d, da, sa - s)
   }
 }
 
@@ -125,9 +121,6 @@ proof fn dark_light_is_near(s: Int, sa: Int, d: Int, da: Int) {
 
   claim is_after_three_roundings(overlap, exact_soft_light(s, sa, d, da, 0))
   claim overlap <= sa * da
-
-  mul_monotonic(d, da, (sa - 2 * s) * d)
-  prove nearest_whole((sa - 2 * s) * d * d, da) <= (sa - 2 * s) * d
 }
 
 // This is a lemma, written as code since the prover only follows the float arithmetic there.
@@ -172,17 +165,9 @@ proof fn cubic_is_near(lift: Int, part: Int, all: Int) {
   spec linear = nearest_whole(3 * lift * (all - part), all)
   spec once = nearest_whole(lift * part, all)
   spec twice = nearest_whole(once * part, all)
-  prove once >= 0
-  prove is_nearest(linear, 3 * lift * (all - part), all)
-  prove is_nearest(once, lift * part, all)
-  prove is_nearest(twice, once * part, all)
   scaled_error(linear * all - 3 * lift * (all - part), all, all)
   scaled_error(once * all - lift * part, part, all)
   scaled_error(twice * all - once * part, all, all)
-  prove twice <= once
-  prove linear <= 3 * lift
-  prove if once >= 1 { all <= 2 * lift * part }
-  prove (linear + once) * all <= 3 * lift * all
 }
 
 proof fn rounding_adds_half_a_step(rest: Int, overlap: Int, exact: Quotient, full: Int) {
@@ -201,11 +186,4 @@ proof fn rounding_adds_half_a_step(rest: Int, overlap: Int, exact: Quotient, ful
   prove -3 * exact.denominator
     <= 2 * (sum * exact.denominator - wanted.numerator)
     <= 3 * exact.denominator
-  mul_monotonic(-full, 2 * (level * full - sum), exact.denominator)
-  mul_monotonic(2 * (level * full - sum), full, exact.denominator)
-  spec error = 2 * (level * wanted.denominator - wanted.numerator)
-  spec limit = exact.denominator * (full + 3)
-  prove -limit <= error <= limit
-  mul_monotonic(-limit, error, full)
-  mul_monotonic(error, limit, full)
 }

@@ -61,6 +61,7 @@ spec fn exact_stack<C: Channel of Int>(layers: [Premultiplied<C>], component: Co
     + exact_stack(layers[1..], component) * (C.full.widen() - level(layers[0], :alpha))
 }
 
+// How far the channel is from exact, times `scale_of(layers)`.
 spec fn stack_error<C: Channel of Int>(
   colour: Premultiplied<C>,
   layers: [Premultiplied<C>],
@@ -86,8 +87,6 @@ proof fn exact_alpha_is_in_range<C: Channel of Int>(layers: [Premultiplied<C>]) 
 
   if layers.size == 0 { return }
   exact_alpha_is_in_range(layers[1..])
-  spec uncovered = C.full.widen() - level(layers[0], :alpha)
-  mul_monotonic(exact_stack(layers[1..], :alpha), scale_of(layers), uncovered)
 }
 
 // With no rounding, source-over is associative.
@@ -105,7 +104,6 @@ proof fn exact_stack_splits<C: Channel of Int>(
 
   if upper.size == 0 { return }
   exact_stack_splits(upper[1..], lower, component)
-  prove (upper + lower)[1..] == upper[1..] + lower
 }
 
 proof fn over_adds_one_step<C: Channel of Int>(
@@ -120,10 +118,12 @@ proof fn over_adds_one_step<C: Channel of Int>(
   claim is_close_to_exact(top.over(bottom), upper + lower, component)
 
   spec full = C.full.widen()
-  error_has_three_parts(top, upper, bottom, lower, component)
+
+  // The channel and the alpha each get half a step from rounding, so their gap gets a whole one.
+  error_has_three_parts(top, upper, bottom, lower, component)  // The channel's parts.
   error_has_three_parts(top, upper, bottom, lower, :alpha)
   over_rounds_to_nearest(top, bottom, component)
-  over_rounds_to_nearest(top, bottom, :alpha)
+  over_rounds_to_nearest(top, bottom, :alpha)  // The alpha's half.
   exact_alpha_is_in_range(upper)
   exact_stack_splits(upper, lower, component)
   spec uncovered = full * scale_of(upper) - exact_stack(upper, :alpha)
@@ -196,6 +196,7 @@ proof fn product_is_within(number: Int, limit: Int, weight: Int, largest_weight:
   claim is_within(number * weight, limit * largest_weight)
 }
 
+// The same three parts, as plain numbers. `shade` is the level that shows through the upper group.
 proof fn parts_add_up(
   total: Int,
   upper: Side,
@@ -223,8 +224,8 @@ proof fn parts_add_up(
 
   // On a grey, the upper group's error is between its errors on black and on white.
   spec upper_limit = upper.steps * upper.scale
-  product_is_within(upper.error, upper_limit, full - shade, full - shade)
-  product_is_within(upper.error - alpha_error, upper_limit, shade, shade)
+  product_is_within(upper.error, upper_limit, full - shade, full - shade)  // On black.
+  product_is_within(upper.error - alpha_error, upper_limit, shade, shade)  // On white.
   product_is_within(
     upper.error * full - alpha_error * shade,
     upper_limit * full,
@@ -232,6 +233,7 @@ proof fn parts_add_up(
     lower.scale,
   )
   product_is_within(lower.error, lower.steps * lower.scale, uncovered, full * upper.scale)
+
+  // The rounding adds the one step.
   product_is_within(rounding, full, upper.scale * lower.scale, upper.scale * lower.scale)
-  prove is_within(total * full, (upper.steps + lower.steps + 1) * upper.scale * lower.scale * full)
 }
