@@ -7,17 +7,23 @@
   replaces the source's colour just where the two overlap. The W3C's general formula can differ when
   the backdrop is translucent: multiplying white atop a half-transparent black would lighten it,
   which would spoil a tint. For source-over the two agree.
+- SPEC.md doesn't say how much "up to rounding" allows when layers are flattened in groups. Rule 3
+  allows a step for each layer, and dozens of faint `u8` layers can visibly drift. Doing better
+  would take a wider type for a group's result, which is left to the user.
 
 ## Rules that must always hold
 1. Laying a fully transparent colour over another changes nothing, in any blend mode. Only the
    operators that are meant to erase do so.
 2. No channel is ever out of range or NaN, and a premultiplied channel never exceeds its alpha.
-3. Flattening source-over layers in groups gives the same picture, up to rounding.
+3. Flattening source-over layers in groups gives the same picture, up to rounding. For n integer
+   layers, that's within n - 1 steps of exact.
 4. A straight colour is never taken for a premultiplied one, or the other way round.
-5. Each operator and mode gives the colour that its standard formula does, up to rounding.
+5. Each operator and mode gives the colour that its standard formula does, up to rounding, and
+   fading multiplies every channel by the opacity. A faint float is as precise as a bright one,
+   short of underflow and of the modes that subtract.
 6. Converting loses only what it must: nothing when opaque, some precision at low alpha, and all
    colour at zero.
-7. No valid colour makes the package crash.
+7. No valid colour is refused, or makes the package crash.
 
 ## Other rules
 - `plus` saturates at full, in alpha and in colour. Floats have no range above 1, so there's no HDR.

@@ -47,13 +47,17 @@ those.
 Integers go to the nearest step, and halves go up. Soft light also rounds on the way, so it can be
 a further 1.5 / full of a step off, which is 0.006 for `u8`.
 
+**Groups:** source-over layers can be flattened in any grouping, but each `over` rounds, and that
+adds up. In `u8`, 48 black layers of alpha 1 over a grey of 127 give 127 one at a time, and 103 as a
+group, where the exact answer is 105. So flatten a deep stack in `u16` or a float.
+
 ## Your own channel type
 Give its zero, its full value, and the way to and from a `Wide` type that does its arithmetic. `Int`
 suits channels of up to 20 bits, and `F64` is supplied too. For other arithmetic, make a distinct
 number that is `Arithmetic`, as tests/own_channels.tests does.
 
-An integer channel that uses `Int` and `rounded_quotient` rounds as the supplied ones do, whether its
-full is odd or even. With another rule for halves, or with arithmetic that keeps the default
+An integer channel that uses `Int` and `rounded_quotient` rounds as the supplied ones do, whether
+its full is odd or even. With another rule for halves, or with arithmetic that keeps the default
 `times_fraction_before_rounding`, colour dodge and colour burn can be a further 1 / full of a step
 off.
 
@@ -84,23 +88,48 @@ It draws a chart of every mode and operator. bench/main.stet, built the same way
     stet build demo/main.stet -o tmp/demo && tmp/demo > tmp/chart.ppm
 
 ## What's proved
-For `u8`, `u16`, `F32` and `F64`:
+The laws are in proved.stet and laws/. They're proved for the four supplied types, and for one such
+as a user would write: a 20-bit integer whose full is even.
+
+For all five:
 - A fully transparent source leaves the backdrop unchanged in every mode. With a masking operator,
   the result is transparent instead.
+- `checked` accepts exactly the valid colours, and keeps their channels as they were given.
 - Converting, fading, compositing and blending valid colours never panics. No channel of the result
   is out of range or NaN, and no premultiplied channel exceeds its alpha.
+- Both conversions keep the alpha, and an opaque straight colour survives being premultiplied and
+  made straight again. A transparent one becomes transparent black.
 
-For `u8` and `u16`:
-- `over` and `composite` give the nearest step to Porter and Duff's formula.
-- Grouping three source-over layers either way changes a channel by two steps at most. That's for
-  one regrouping, so the differences can add up in a deeper stack.
-- Both conversions keep the alpha, and round to the nearest step. A premultiplied colour survives
-  being made straight and back, and so does an opaque straight one the other way. Any other straight
-  colour that isn't transparent comes back within (full / alpha + 1) / 2 steps.
+For the three integer types:
+- Both conversions, `faded`, `over`, `composite` and `blend` give the nearest step to their formula,
+  with every operator. The exception is soft light, which is within 1/2 + 1.5 / full of a step.
+- A mode never changes the alpha, and does nothing unless the operator shows the source where the
+  two overlap.
+- However n source-over layers are grouped, each channel is within n - 1 steps of the exact answer.
+  So two groupings differ by 2(n - 1) steps at most, and for three layers it's two steps.
+- A premultiplied colour survives being made straight and back. A straight one that isn't
+  transparent comes back within (full / alpha + 1) / 2 steps.
+
+For `F32` and `F64`:
+- Both conversions, `faded`, `over` and `composite` give exactly what their formula does when it's
+  worked out in `F64` and rounded to the channel's type, however faint the colours are.
 
 ## What's only tested, or checked at run time
-- The colours that blend modes give, and those that operators give for floats, are tested against a
-  plain model of the standard formulas. Fading, `checked` and float conversions have example tests.
-- Regrouping three float layers is tested to within 2e-7 for `F32`, and 1e-15 for `F64`.
-- Nothing is proved of your own channel type, though three such types are tested. Each colour's range
-  is checked as it's made, so a faulty type panics and can't produce an invalid colour.
+- That an integer's halves go up is tested. The proofs allow either way.
+- The proofs take the blend modes' formulas multiplied through by both alphas. The standard's own
+  form, for straight colour, is in the models that tests compare with.
+- How near floats are to the true answer is tested against exact fractions, for floats of every
+  size. That's the only check of their blend modes' colours, besides a plain model in `F64`.
+  - An `F32` channel is off by 6e-8 of itself at most, and an `F64` by 1e-15. Underflow can add
+    7.1e-46 and 1e-307.
+  - Difference and colour burn subtract, which can add 1e-15 times both alphas. So those two can
+    lose a channel that's far fainter than its alpha.
+  - In a stack of up to 64 layers, grouped in any way, each `over` adds at most 1.2e-7 of the
+    stack's alpha for `F32`, and 1e-15 for `F64`.
+- The compiler keeps straight and premultiplied colours apart. test/misuse.sh checks that it refuses
+  to mix them in a call, a list, a comparison or a record. Nothing can tell if you copy channels
+  from one to the other by hand.
+- Nothing is proved of your own channel type. The tests have ones with from 1 to 2^32 - 1 steps, a
+  zero that isn't 0, and arithmetic of their own. Each colour's range is checked as it's made, so a
+  faulty type panics and can't produce an invalid colour.
+- The proofs about `faded` are for an opacity from zero to full, which is checked on every call.
