@@ -1,6 +1,5 @@
 // Floats of every size, judged by their relative error, so that a faint colour counts as much as a
 // bright one.
-import arrays
 import composite { Channel, Mode, Operator, Premultiplied, Straight }
 import random { Rng }
 import ./exact { Layer, layers, level }
@@ -53,14 +52,19 @@ fn any_paint<C: Floating>(edit rng: Rng) -> Straight<C> {
   }
 }
 
+fn any_part_of<C: Floating>(alpha: C, edit rng: Rng) -> C {
+  C.rounded(F64(any_level<C>(edit rng).widen()) * F64(alpha.widen()))
+}
+
 // This doesn't call `premultiplied`, since a fault there could keep faint colours out of the tests.
 fn any_colour<C: Floating>(edit rng: Rng) -> Premultiplied<C> {
-  paint = any_paint<C>(edit rng)
-  [red, green, blue] = arrays.map([paint.red, paint.green, paint.blue], channel => {
-    C.rounded(F64(channel.widen()) * F64(paint.alpha.widen()))
-  })
-
-  Premultiplied { red, green, blue, alpha: paint.alpha }
+  alpha = any_level<C>(edit rng)
+  Premultiplied {
+    red: any_part_of(alpha, edit rng),
+    green: any_part_of(alpha, edit rng),
+    blue: any_part_of(alpha, edit rng),
+    alpha,
+  }
 }
 
 fn expect_near<C: Floating>(actual: Fraction, wanted: Fraction, cancellation: F64 = 0.0) {

@@ -1,6 +1,5 @@
 // A plain version of the W3C's "Compositing and Blending Level 1", in floats from 0 to 1. It's
 // written from that text, and calls none of the package's code.
-import arrays
 import composite { Mode, Operator }
 
 // The channels are premultiplied.
@@ -36,10 +35,9 @@ pub fn composited(source: Pixel, backdrop: Pixel, operator: Operator) -> Pixel {
 }
 
 pub fn faded(colour: Pixel, opacity: F64) -> Pixel {
-  Pixel {
-    channels: arrays.map(colour.channels, channel => channel * opacity),
-    alpha: colour.alpha * opacity,
-  }
+  var channels = colour.channels
+  for edit channel in channels { channel *= opacity }
+  Pixel { channels, alpha: colour.alpha * opacity }
 }
 
 // The standard's B(Cb, Cs), of straight channels.

@@ -1,5 +1,4 @@
 // How integer channels with any number of steps round, judged by exact fractions.
-import arrays
 import composite { Arithmetic, Channel, Mode, Operator, Premultiplied, rounded_quotient }
 import random { Rng }
 import ./exact { layers }
@@ -82,12 +81,13 @@ test "every pair of colours is rounded as promised, in a channel with few steps"
   expect_all_rounded<Steps<10>>(mode)
 }
 
-fn expect_any_rounded<C: Channel of Int>(edit rng: Rng) {
-  [source, backdrop] = arrays.map([0, 1], _ => {
-    alpha = rng.below(C.full.widen() + 1)
-    grey_steps<C>(rng.below(alpha + 1), alpha)
-  })
+fn any_grey<C: Channel of Int>(edit rng: Rng) -> Premultiplied<C> {
+  alpha = rng.below(C.full.widen() + 1)
+  grey_steps<C>(rng.below(alpha + 1), alpha)
+}
 
+fn expect_any_rounded<C: Channel of Int>(edit rng: Rng) {
+  (source, backdrop) = (any_grey<C>(edit rng), any_grey<C>(edit rng))
   for mode in Mode.all {
     expect_rounded(source, backdrop, mode)
     expect_rounded(source, backdrop, mode, Operator.all[rng.below(Operator.all.size)])
