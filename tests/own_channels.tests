@@ -72,6 +72,17 @@ Percent is Channel {
   }
 }
 
+// A float that runs from 0 to 255, so that multiplying by its full rounds.
+type Level = distinct F64
+
+Level is Channel {
+  Wide = F64
+  zero = 0.0
+  full = 255.0
+  fn widen(self) -> F64 { F64(self) }
+  fn nearest(numerator: F64, denominator: F64) -> Level { Level(numerator / denominator) }
+}
+
 // Spreads a word evenly from 0 to full.
 fn scaled(word: u16, full: Int) -> Int { Int(word) * full / 65_535 }
 
@@ -170,4 +181,9 @@ test "a faulty channel panics, and doesn't make an invalid colour" {
   expect tasks.isolated(() => paint.premultiplied()) fails _
   expect tasks.isolated(() => colour.straight()) fails _
   expect tasks.isolated(() => colour.over(colour)) fails _
+}
+
+test "a translucent white is made straight in a float channel whose full is 255" {
+  veil = Premultiplied<Level> { red: 0.7, green: 0.7, blue: 0.7, alpha: 0.7 }
+  expect veil.straight() == Straight<Level> { red: 255.0, green: 255.0, blue: 255.0, alpha: 0.7 }
 }
