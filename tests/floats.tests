@@ -31,16 +31,45 @@ F64 is Floating {
   fn rounded(value: F64) -> F64 { value }
 }
 
-// A number from 0 to 1, which is often at an end or very near one.
+// A user's float, whose full is n hundredths. Unless that's a power of two, multiplying by it
+// rounds.
+data Scaled<n> { value: F64 }
+Scaled is Ordered
+
+Scaled<n> is Channel {
+  Wide = F64
+  zero = Scaled<n> { value: 0.0 }
+  full = Scaled<n> { value: F64(n) / 100.0 }
+  fn widen(self) -> F64 { @value }
+  fn nearest(numerator: F64, denominator: F64) -> Scaled<n> {
+    value = numerator / denominator
+    if not (denominator > 0.0 and 0.0 <= value <= F64(n) / 100.0) {
+      panic("Channel promises not to ask for {numerator} / {denominator}")
+    }
+
+    Scaled<n> { value }
+  }
+}
+
+Scaled<n> is Floating {
+  depth = 1074
+  precision = 1e-15
+  underflow = 1e-307
+  fn rounded(value: F64) -> Scaled<n> { Scaled<n> { value } }
+}
+
+// A channel from zero to full, which is often at an end or very near one.
 fn any_level<C: Floating>(edit rng: Rng) -> C {
-  C.rounded(match rng.below(8) {
+  part = match rng.below(8) {
     0 => [0.0, 0.25, 0.5, 1.0][rng.below(4)]
     1 => 1.0
     2 => 1.0 - rng.float().ldexp(-rng.below(54))
     3 => rng.float().ldexp(-rng.below(54))
     4 | 5 => rng.float().ldexp(-rng.below(C.depth))
     else => rng.float()
-  })
+  }
+
+  C.rounded(part * F64(C.full.widen()))
 }
 
 fn any_paint<C: Floating>(edit rng: Rng) -> Straight<C> {
@@ -53,7 +82,7 @@ fn any_paint<C: Floating>(edit rng: Rng) -> Straight<C> {
 }
 
 fn any_part_of<C: Floating>(alpha: C, edit rng: Rng) -> C {
-  C.rounded(F64(any_level<C>(edit rng).widen()) * F64(alpha.widen()))
+  C.rounded(level(any_level<C>(edit rng)).float() * F64(alpha.widen()))
 }
 
 // This doesn't call `premultiplied`, since a fault there could keep faint colours out of the tests.
@@ -139,7 +168,7 @@ fn expect_mode<C: Floating>(
   operator: Operator,
 ) {
   // These two subtract, so a channel can be far smaller than the terms that were rounded.
-  overlap = F64(source.alpha.widen()) * F64(backdrop.alpha.widen())
+  overlap = level(source.alpha).times(level(backdrop.alpha)).float()
   cancellation = if mode is :colour_burn | :difference { overlap * F64.precision } else { 0.0 }
   (tops, bottoms) = (layers(source), layers(backdrop))
   for i, layer in layers(source.blend(backdrop, mode, operator)) {
@@ -158,6 +187,33 @@ test "each mode follows the standard for floats of any size" (seed: u64) {
       expect_mode(any_colour<F64>(edit rng), any_colour<F64>(edit rng), mode, operator)
     }
   }
+}
+
+fn expect_straightening<C: Floating>(edit rng: Rng) {
+  colour = any_colour<C>(edit rng)
+  paint = colour.straight()
+  for i, channel in [paint.red, paint.green, paint.blue] {
+    expect_near<C>(level(channel), layers(colour)[i].straight())
+  }
+}
+
+fn expect_own_float<C: Floating>(edit rng: Rng) {
+  expect_straightening<C>(edit rng)
+  expect_fading<C>(edit rng)
+  expect_operators<C>(edit rng)
+  for mode in Mode.all {
+    operator = Operator.all[rng.below(Operator.all.size)]
+    expect_mode(any_colour<C>(edit rng), any_colour<C>(edit rng), mode, operator)
+  }
+}
+
+// Rounding takes 1.42 * 1.42 / 1.42 above 1.42, and does the opposite for 1.46.
+test "a user's float follows the standard, whatever its full is" (seed: u64) {
+  var rng = random.new(seed)
+  expect_own_float<Scaled<142>>(edit rng)
+  expect_own_float<Scaled<146>>(edit rng)
+  expect_own_float<Scaled<10_000>>(edit rng)
+  expect_own_float<Scaled<25_500>>(edit rng)
 }
 
 fn expect_kept<C: Floating>(faint: C) {
