@@ -102,7 +102,7 @@ inline fn divide<C: Channel>(part: C, whole: C) -> C {
   claim C.zero <= result <= C.full
 
   prove 0 <= part.widen() <= whole.widen() <= C.full.widen() and whole.widen() > 0
-  C.nearest(part.widen().times(C.full.widen()), whole.widen())
+  saturating_nearest<C>(part.widen().times(C.full.widen()), whole.widen())
 }
 
 // Rounds sums of products of two channels to a colour.
@@ -127,6 +127,12 @@ inline fn colour_from_products<C: Channel>(
 inline fn round_product<C: Channel>(product: C.Wide, limit: C) -> C {
   claim if product >= 0 and C.zero <= limit { C.zero <= result <= limit }
 
-  full = C.full.widen()
-  min(C.nearest(min(product, full.times(full)), full), limit)
+  min(saturating_nearest<C>(product, C.full.widen()), limit)
+}
+
+// The channel that's nearest to a quotient of any size. Full is found without dividing, since a
+// float that's multiplied and then divided by the same number can end up on either side of itself.
+inline fn saturating_nearest<C: Channel>(numerator: C.Wide, denominator: C.Wide) -> C {
+  if numerator >= C.full.widen().times(denominator) { return C.full }
+  C.nearest(numerator, denominator)
 }
