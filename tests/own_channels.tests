@@ -187,3 +187,10 @@ test "a translucent white is made straight in a float channel whose full is 255"
   veil = Premultiplied<Level> { red: 0.7, green: 0.7, blue: 0.7, alpha: 0.7 }
   expect veil.straight() == Straight<Level> { red: 255.0, green: 255.0, blue: 255.0, alpha: 0.7 }
 }
+
+test "an opaque colour converts exactly in a float channel whose full is 255" {
+  paint = Straight<Level> { red: 0.0121, green: 0.0, blue: 255.0, alpha: 255.0 }
+  colour = Premultiplied<Level> { red: 0.0121, green: 0.0, blue: 255.0, alpha: 255.0 }
+  expect paint.premultiplied() == colour
+  expect colour.straight() == paint
+}
