@@ -122,6 +122,13 @@ fn expect_conversions<C: Floating>(edit rng: Rng) {
 
   opaque = Straight { ..paint, alpha: C.full }
   expect opaque.premultiplied().straight() == opaque
+  expect opaque.premultiplied()
+    == Premultiplied { red: paint.red, green: paint.green, blue: paint.blue, alpha: C.full }
+
+  // White stays exactly white.
+  white = Straight { red: C.full, green: C.full, blue: C.full, alpha: paint.alpha }
+  expect white.premultiplied().red == paint.alpha
+  if paint.alpha != C.zero { expect white.premultiplied().straight() == white }
 }
 
 test "floats of any size convert both ways" (seed: u64) {
@@ -198,6 +205,7 @@ fn expect_straightening<C: Floating>(edit rng: Rng) {
 }
 
 fn expect_own_float<C: Floating>(edit rng: Rng) {
+  expect_conversions<C>(edit rng)
   expect_straightening<C>(edit rng)
   expect_fading<C>(edit rng)
   expect_operators<C>(edit rng)
