@@ -54,13 +54,12 @@ pub fn Premultiplied.transparent() -> Premultiplied<C> {
 pub fn Straight.premultiplied(self) -> Premultiplied<C> {
   claim never panics
 
-  alpha = @alpha.widen()
-  colour_from_products<C>(
-    red: @red.widen().times(alpha),
-    green: @green.widen().times(alpha),
-    blue: @blue.widen().times(alpha),
-    alpha: C.full.widen().times(alpha),
-  )
+  Premultiplied {
+    red: multiply(@red, @alpha),
+    green: multiply(@green, @alpha),
+    blue: multiply(@blue, @alpha),
+    alpha: @alpha,
+  }
 }
 
 // Divides each channel by the alpha. A fully transparent colour becomes transparent black.
@@ -97,10 +96,21 @@ pub fn Premultiplied.faded(self, opacity: C) -> Premultiplied<C> {
   )
 }
 
+// This and `divide` leave full out of the arithmetic, where it would round a float unless it's 1.
+inline fn multiply<C: Channel>(channel: C, alpha: C) -> C {
+  proved require C.zero <= channel <= C.full, C.zero <= alpha <= C.full
+  claim C.zero <= result <= alpha
+
+  if channel == C.full { return alpha }
+  if alpha == C.full { return channel }
+  round_product(channel.widen().times(alpha.widen()), alpha)
+}
+
 inline fn divide<C: Channel>(part: C, whole: C) -> C {
   proved require C.zero <= part <= whole <= C.full, whole != C.zero
   claim C.zero <= result <= C.full
 
+  if whole == C.full { return part }
   prove 0 <= part.widen() <= whole.widen() <= C.full.widen() and whole.widen() > 0
   saturating_nearest<C>(part.widen().times(C.full.widen()), whole.widen())
 }

@@ -96,14 +96,25 @@ fn any_colour<C: Floating>(edit rng: Rng) -> Premultiplied<C> {
   }
 }
 
-fn expect_near<C: Floating>(actual: Fraction, wanted: Fraction, cancellation: F64 = 0.0) {
-  allowed = wanted.float() * C.precision + C.underflow + cancellation
+fn expect_near<C: Floating>(actual: Fraction, wanted: Fraction, further: F64 = 0.0) {
+  allowed = wanted.float() * C.precision + C.underflow + further
   expect actual.minus(wanted).abs().float() <= allowed
 }
 
 fn expect_layer<C: Floating>(actual: Layer, wanted: Layer) {
   expect_near<C>(actual.value, wanted.value)
   expect_near<C>(actual.alpha, wanted.alpha)
+}
+
+fn expect_straightening<C: Floating>(colour: Premultiplied<C>) {
+  // Multiplying by a full that isn't whole can underflow, and dividing by the alpha magnifies that.
+  (full, alpha) = (F64(C.full.widen()), F64(colour.alpha.widen()))
+  underflow = if full == full.floor() or alpha == 0.0 { 0.0 } else { 5e-324 / alpha }
+  paint = colour.straight()
+  expect paint.alpha == colour.alpha
+  for i, channel in [paint.red, paint.green, paint.blue] {
+    expect_near<C>(level(channel), layers(colour)[i].straight(), underflow)
+  }
 }
 
 fn expect_conversions<C: Floating>(edit rng: Rng) {
@@ -114,11 +125,7 @@ fn expect_conversions<C: Floating>(edit rng: Rng) {
     expect_near<C>(layers(colour)[i].value, level(channel).times(level(paint.alpha)))
   }
 
-  back = colour.straight()
-  expect back.alpha == paint.alpha
-  for i, channel in [back.red, back.green, back.blue] {
-    expect_near<C>(level(channel), layers(colour)[i].straight())
-  }
+  expect_straightening(colour)
 
   opaque = Straight { ..paint, alpha: C.full }
   expect opaque.premultiplied().straight() == opaque
@@ -196,17 +203,9 @@ test "each mode follows the standard for floats of any size" (seed: u64) {
   }
 }
 
-fn expect_straightening<C: Floating>(edit rng: Rng) {
-  colour = any_colour<C>(edit rng)
-  paint = colour.straight()
-  for i, channel in [paint.red, paint.green, paint.blue] {
-    expect_near<C>(level(channel), layers(colour)[i].straight())
-  }
-}
-
 fn expect_own_float<C: Floating>(edit rng: Rng) {
   expect_conversions<C>(edit rng)
-  expect_straightening<C>(edit rng)
+  expect_straightening(any_colour<C>(edit rng))
   expect_fading<C>(edit rng)
   expect_operators<C>(edit rng)
   for mode in Mode.all {

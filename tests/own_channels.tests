@@ -175,8 +175,9 @@ Faulty is Channel {
 }
 
 test "a faulty channel panics, and doesn't make an invalid colour" {
-  paint = Straight<Faulty> { red: 0, green: 50, blue: 50, alpha: 100 }
-  colour = Premultiplied<Faulty> { red: 0, green: 50, blue: 50, alpha: 100 }
+  // These are translucent, since converting an opaque colour doesn't round.
+  paint = Straight<Faulty> { red: 0, green: 50, blue: 50, alpha: 80 }
+  colour = Premultiplied<Faulty> { red: 0, green: 50, blue: 50, alpha: 80 }
   sim.allow_panics(3)
   expect tasks.isolated(() => paint.premultiplied()) fails _
   expect tasks.isolated(() => colour.straight()) fails _
