@@ -243,3 +243,10 @@ test "soft light doesn't turn a faint white black" {
   expect white.blend(faint, :soft_light, :source_atop) == faint
   expect faint.blend(white, :soft_light, :source_in) == faint
 }
+
+test "two translucent whites that were multiplied aren't then burnt to black" {
+  white = Premultiplied<F64> { red: 1.0, green: 1.0, blue: 1.0, alpha: 1.0 }
+  black = Premultiplied<F64> { red: 0.0, green: 0.0, blue: 0.0, alpha: 1.0 }
+  glaze = white.faded(0.2).blend(white.faded(0.5), :multiply)
+  expect black.blend(glaze, :colour_burn, :source_atop) == glaze
+}
