@@ -223,6 +223,44 @@ test "a user's float follows the standard, whatever its full is" (seed: u64) {
   expect_own_float<Scaled<25_500>>(edit rng)
 }
 
+// Its channels are white, black and a grey, in any order.
+fn any_contrast<C: Floating>(edit rng: Rng) -> Premultiplied<C> {
+  alpha = any_level<C>(edit rng)
+  var channels = [alpha, C.zero, C.rounded(rng.float() * F64(alpha.widen()))]
+  rng.shuffle(edit channels)
+  [red, green, blue] = channels
+  Premultiplied { red, green, blue, alpha }
+}
+
+fn expect_ends_are_exact<C: Floating>(edit rng: Rng, mode: Mode, operator: Operator) {
+  (source, backdrop) = (any_contrast<C>(edit rng), any_contrast<C>(edit rng))
+  (tops, bottoms) = (layers(source), layers(backdrop))
+  for i, layer in layers(source.blend(backdrop, mode, operator)) {
+    wanted = exact.blended(tops[i], bottoms[i], mode, operator)
+    if wanted.alpha.float() < C.underflow { continue }
+    if wanted.value.is_zero() { expect layer.value.is_zero() }
+
+    // A sum that only just saturates is as near to white as any other result is to its answer.
+    is_saturated = operator is :plus and wanted.value.complement().is_zero()
+    if wanted.alpha.is_at_most(wanted.value) and not is_saturated {
+      expect layer.alpha.is_at_most(layer.value)
+    }
+  }
+}
+
+// Colour dodge spares exactly black, and colour burn exactly white. So the least error at either
+// end of the range can become the whole range when the next layer is laid.
+test "a float that the standard makes white or black is exactly that" (seed: u64) {
+  var rng = random.new(seed)
+  for mode in Mode.all {
+    for operator in [:source_in, :source_over, Operator.all[rng.below(Operator.all.size)]] {
+      expect_ends_are_exact<F32>(edit rng, mode, operator)
+      expect_ends_are_exact<F64>(edit rng, mode, operator)
+      expect_ends_are_exact<Scaled<25_500>>(edit rng, mode, operator)
+    }
+  }
+}
+
 fn expect_kept<C: Floating>(faint: C) {
   paint = Straight { red: C.full, green: C.zero, blue: C.full, alpha: faint }
   colour = Premultiplied { red: faint, green: C.zero, blue: faint, alpha: faint }
