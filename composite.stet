@@ -54,14 +54,22 @@ pub fn Premultiplied.blend(
   // The overlap takes its colour from the mode, so it's left out of the source's weight.
   weights = operator.weights(@alpha, backdrop.alpha)
   rest = Weights<C> { ..weights, source: weights.source - backdrop.alpha.widen() }
+  red = rest.sum(@red, backdrop.red)
+    + mode.overlap(Layer(@red, @alpha), Layer(backdrop.red, backdrop.alpha))
+  green = rest.sum(@green, backdrop.green)
+    + mode.overlap(Layer(@green, @alpha), Layer(backdrop.green, backdrop.alpha))
+  blue = rest.sum(@blue, backdrop.blue)
+    + mode.overlap(Layer(@blue, @alpha), Layer(backdrop.blue, backdrop.alpha))
+
+  // These two are the same, but for a float's rounding. White has to come out as exactly the alpha,
+  // or a colour burn that's laid on it later could turn it black.
+  white = rest.sum(@alpha, backdrop.alpha) + @alpha.widen().times(backdrop.alpha.widen())
+  alpha = weights.sum(@alpha, backdrop.alpha)
   colour_from_products<C>(
-    red: rest.sum(@red, backdrop.red)
-      + mode.overlap(Layer(@red, @alpha), Layer(backdrop.red, backdrop.alpha)),
-    green: rest.sum(@green, backdrop.green)
-      + mode.overlap(Layer(@green, @alpha), Layer(backdrop.green, backdrop.alpha)),
-    blue: rest.sum(@blue, backdrop.blue)
-      + mode.overlap(Layer(@blue, @alpha), Layer(backdrop.blue, backdrop.alpha)),
-    alpha: weights.sum(@alpha, backdrop.alpha),
+    red: if red < white { red } else { alpha },
+    green: if green < white { green } else { alpha },
+    blue: if blue < white { blue } else { alpha },
+    alpha,
   )
 }
 

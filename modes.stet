@@ -35,7 +35,7 @@ inline fn Layer.headroom(self) -> C.Wide { @alpha - @value }
 //
 // The standard gives its formulas for straight colour. These are multiplied through by the alphas,
 // so that no colour has to be made straight, and arranged so that a float can't round to below
-// zero.
+// zero. White is always the plain product of the alphas, which is how `blend` knows it.
 internal inline fn Mode.overlap<C: Channel>(self, source: Layer<C>, backdrop: Layer<C>) -> C.Wide {
   claim never panics
   claim is_safe_to_sum<C>(result)
@@ -43,6 +43,10 @@ internal inline fn Mode.overlap<C: Channel>(self, source: Layer<C>, backdrop: La
   source_alone = source.value.times(backdrop.alpha)
   backdrop_alone = backdrop.value.times(source.alpha)
   match self {
+    // These are white, which the formulas below would reach by a sum that rounds.
+    :screen | :hard_light if source.headroom() == 0 => source_alone
+    :overlay | :soft_light if backdrop.headroom() == 0 => backdrop_alone
+
     :normal => source_alone
     :multiply => source.value.times(backdrop.value)
     :screen => backdrop_alone + source.value.times(backdrop.headroom())
