@@ -13,17 +13,31 @@ stet new "$folder/painter" tool empty
 cd "$folder/painter"
 stet add "$package" local/composite
 cat > src/main.stet <<'END'
-import local/composite { Mode, Straight }
+import local/composite { Channel, Mode, Operator, Premultiplied, Straight }
 
-fn tint(brush: Straight<u8>, mode: Mode) -> Straight<u8> {
+fn paint<C: Channel>(brush: Straight<C>, canvas: Premultiplied<C>, mode: Mode, operator: Operator) {
   claim never panics
 
-  brush.premultiplied().blend(brush.premultiplied(), mode).straight()
+  _ = Straight.checked(brush.red, brush.green, brush.blue, brush.alpha)
+  _ = Premultiplied.checked(brush.red, brush.green, brush.blue, brush.alpha)
+  stroke = brush.premultiplied().faded(canvas.alpha)
+  _ = stroke.blend(canvas, mode, operator).composite(canvas, operator).over(canvas).straight()
+}
+
+fn paint_in<C: Channel>(mode: Mode, operator: Operator) {
+  canvas = Premultiplied<C>.transparent()
+  paint(canvas.straight(), canvas, mode, operator)
 }
 
 fn main() {
-  brush = Straight<u8> { red: 255, green: 64, blue: 0, alpha: 128 }
-  for mode in Mode.all { Console.print("{tint(brush, mode)}") }
+  for mode in Mode.all {
+    for operator in Operator.all {
+      paint_in<u8>(mode, operator)
+      paint_in<u16>(mode, operator)
+      paint_in<F32>(mode, operator)
+      paint_in<F64>(mode, operator)
+    }
+  }
 }
 END
 stet prove --thorough
