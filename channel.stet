@@ -56,7 +56,11 @@ pub Int is Arithmetic {
   }
 
   // The product may not fit in an Int, but its root is well within a float's precision.
-  inline fn geometric_mean(self, other: Int) -> Int { Int((F64(self) * F64(other)).sqrt() + 0.5) }
+  inline fn geometric_mean(self, other: Int) -> Int {
+    claim if 0 <= self <= other <= 1 << 40 { 0 <= result <= other }
+
+    Int((F64(self) * F64(other)).sqrt() + 0.5)
+  }
 }
 
 pub F64 is Arithmetic {
