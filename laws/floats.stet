@@ -44,15 +44,40 @@ fn premultiplying_floats_multiplies<C: Floating>(paint: Straight<C>) {
   claim colour.green == C.rounded(paint.green.widen() * alpha)
   claim colour.blue == C.rounded(paint.blue.widen() * alpha)
 
-  prove 1.0 * alpha == alpha
-  prove min(1.0 * alpha, 1.0 * 1.0) == alpha
-  prove C.nearest(min(1.0 * alpha, 1.0 * 1.0), 1.0) == paint.alpha
-  prove paint.red.widen() * alpha <= alpha
-  prove C.rounded(paint.red.widen() * alpha) <= paint.alpha
-  prove paint.green.widen() * alpha <= alpha
-  prove C.rounded(paint.green.widen() * alpha) <= paint.alpha
-  prove paint.blue.widen() * alpha <= alpha
-  prove C.rounded(paint.blue.widen() * alpha) <= paint.alpha
+  proof multiplied_channel(paint.red, paint.alpha)
+  proof multiplied_channel(paint.green, paint.alpha)
+  proof multiplied_channel(paint.blue, paint.alpha)
+}
+
+// The package's limits, and its shortcuts for full, change nothing.
+proof fn multiplied_channel<C: Floating>(channel: C, alpha: C) {
+  require C.zero <= channel <= C.full, C.zero <= alpha <= C.full
+
+  spec product = channel.widen() * alpha.widen()
+
+  claim if channel == C.full { C.rounded(product) == alpha }
+  claim if alpha == C.full { C.rounded(product) == channel }
+  claim saturated<C>(product) == C.rounded(product)
+  claim C.zero <= C.rounded(product) <= alpha
+
+  prove 0.0 <= product <= alpha.widen()
+  times_one_is_exact(channel)
+  times_one_is_exact(alpha)
+  prove if channel == C.full { identical(channel.widen(), 1.0) }
+  prove if alpha == C.full { identical(alpha.widen(), 1.0) }
+  saturating_changes_nothing<C>(product)
+}
+
+proof fn saturating_changes_nothing<C: Floating>(sum: F64) {
+  require 0.0 <= sum <= 1.0
+
+  claim saturated<C>(sum) == C.rounded(sum)
+}
+
+// How the package rounds a sum of products.
+spec fn saturated<C: Floating>(sum: F64) -> C {
+  full = C.full.widen()
+  if sum >= full.times(full) { C.full } else { C.nearest(sum, full) }
 }
 
 fn straightening_floats_divides<C: Floating>(colour: Premultiplied<C>) {
@@ -63,27 +88,41 @@ fn straightening_floats_divides<C: Floating>(colour: Premultiplied<C>) {
   claim if alpha > 0.0 { paint.red == C.rounded(colour.red.widen() / alpha) }
   claim if alpha > 0.0 { paint.green == C.rounded(colour.green.widen() / alpha) }
   claim if alpha > 0.0 { paint.blue == C.rounded(colour.blue.widen() / alpha) }
+
+  if colour.alpha == C.zero { return }
+  proof divided_channel(colour.red, colour.alpha)
+  proof divided_channel(colour.green, colour.alpha)
+  proof divided_channel(colour.blue, colour.alpha)
+}
+
+// Nor do its shortcuts for an opaque colour and for white.
+proof fn divided_channel<C: Floating>(channel: C, alpha: C) {
+  require C.zero <= channel <= alpha <= C.full, alpha != C.zero
+
+  spec full = C.full.widen()
+  spec quotient = C.rounded(channel.widen() / alpha.widen())
+
+  claim if alpha == C.full { quotient == channel }
+  claim if channel.widen().times(full) >= full.times(alpha.widen()) { quotient == C.full }
+  claim C.nearest(channel.widen().times(full), alpha.widen()) == quotient
+
+  times_one_is_exact(channel)
+  prove identical(full, 1.0)
+  prove if alpha == C.full { identical(alpha.widen(), 1.0) }
+  prove channel.widen().times(full) == channel.widen()
+    and full.times(alpha.widen()) == alpha.widen()
+  prove if channel.widen() >= alpha.widen() { channel.widen() == alpha.widen() }
+  prove if channel.widen() == alpha.widen() { channel.widen() / alpha.widen() == 1.0 }
 }
 
 fn opaque_floats_convert_exactly<C: Floating>(paint: Straight<C>) {
   claim if paint.alpha == C.full { paint.premultiplied().straight() == paint }
-
-  premultiplying_floats_multiplies(paint)
-  straightening_floats_divides(paint.premultiplied())
-  proof times_one_is_exact(paint.red)
-  proof times_one_is_exact(paint.green)
-  proof times_one_is_exact(paint.blue)
-  if paint.alpha == C.full {
-    spec colour = paint.premultiplied()
-    proof times_one_is_exact(colour.red)
-    proof times_one_is_exact(colour.green)
-    proof times_one_is_exact(colour.blue)
-  }
 }
 
 proof fn times_one_is_exact<C: Floating>(channel: C) {
   require C.zero <= channel <= C.full
   claim C.rounded(channel.widen() * 1.0) == channel
+  claim C.rounded(1.0 * channel.widen()) == channel
   claim C.rounded(channel.widen() / 1.0) == channel
 }
 
@@ -128,10 +167,9 @@ proof fn weighted_channel<C: Floating>(s: C, sa: C, d: C, da: C, weights: (F64, 
   require C.zero <= s <= sa <= C.full, C.zero <= d <= da <= C.full
   require 0.0 <= weights.0 <= 1.0, 0.0 <= weights.1 <= 1.0
 
-  spec full = C.full.widen()
   spec sum = s.widen() * weights.0 + d.widen() * weights.1
 
-  claim C.nearest(min(sum, full * full), full) == weighted(s, d, weights)
+  claim saturated<C>(sum) == weighted(s, d, weights)
   claim C.zero <= weighted(s, d, weights) <= weighted(sa, da, weights) <= C.full
 
   prove 0.0 <= sum <= 3.0

@@ -88,7 +88,12 @@ proof fn soft_light_overlap_is_near<C: Channel of Int>(
     is_after_three_roundings(overlap, exact_soft_light(s, sa, d, da, root)) and overlap <= sa * da
   }
 
-  if strength <= 0 {
+  if d == da {
+    prove overlap == d * sa
+    if strength > 0 and is_rounded_root(root, strength * d * (strength * da)) {
+      roots_are_adjacent(strength * d, root, strength * d * (strength * da))
+    }
+  } else if strength <= 0 {
     prove overlap == 2 * s * d + nearest_whole(-strength * d * d, da)
     dark_light_is_near(s, sa, d, da)
   } else if 4 * d > da {
