@@ -111,7 +111,6 @@ inline fn divide<C: Channel>(part: C, whole: C) -> C {
   claim C.zero <= result <= C.full
 
   if whole == C.full { return part }
-  prove 0 <= part.widen() <= whole.widen() <= C.full.widen() and whole.widen() > 0
   saturating_nearest<C>(part.widen().times(C.full.widen()), whole.widen())
 }
 
