@@ -49,6 +49,7 @@ pub fn with_own_channel(inputs: Inputs<TwentyBit>, component: Component) {
 fn use_everything<C: Channel>(inputs: Inputs<C>) {
   Inputs { paint, source, backdrop, mode, operator } = inputs
   stays_in_range(paint, source)
+  modes_only_colour_the_overlap(source, backdrop, mode, operator)
   _ = Straight.checked(paint.red, paint.green, paint.blue, paint.alpha)
   _ = Premultiplied.checked(paint.red, paint.green, paint.blue, paint.alpha)
   _ = paint.premultiplied()
@@ -89,7 +90,6 @@ pub fn with_integer_channels(bytes: Inputs<u8>, words: Inputs<u16>, component: C
 fn use_integer_laws<C: Channel of Int>(inputs: Inputs<C>, component: Component) {
   Inputs { paint, source, backdrop, mode, operator } = inputs
   operators_round_to_nearest(source, backdrop, operator, component)
-  modes_only_colour_the_overlap(source, backdrop, mode, operator)
   modes_round_to_nearest(source, backdrop, mode, operator, component)
   soft_light_rounds_nearly_to_nearest(source, backdrop, operator, component, root: 0)
   regrouping_costs_two_steps_at_most(source, backdrop, source, component)

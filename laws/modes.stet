@@ -65,7 +65,8 @@ spec fn exact_blend(rest: Int, overlap: Quotient, full: Int) -> Quotient {
   }
 }
 
-fn modes_only_colour_the_overlap<C: Channel of Int>(
+// This one holds for floats too.
+fn modes_only_colour_the_overlap<C: Channel>(
   source: Premultiplied<C>,
   backdrop: Premultiplied<C>,
   mode: Mode,
