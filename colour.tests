@@ -1,3 +1,6 @@
+import sim
+import tasks
+
 fn straight_grey<C: Channel>(level: C, alpha: C) -> Straight<C> {
   Straight { red: level, green: level, blue: level, alpha }
 }
@@ -66,6 +69,23 @@ test "an additive colour, which has light but no alpha, is refused" {
   channels[each(0..3)] = 1
   [red, green, blue] = channels
   expect Premultiplied.checked(red, green, blue, 0) is none
+}
+
+fn with_red(take colour: Premultiplied<u8>, red: u8) -> Premultiplied<u8> {
+  var edited = colour
+  edited.red = red
+  edited
+}
+
+test "writing an invalid colour, or editing one to be invalid, panics" {
+  colour = Premultiplied<u8> { red: 1, green: 2, blue: 3, alpha: 8 }
+  expect with_red(colour, 8) == Premultiplied { ..colour, red: 8 }
+
+  red = each(u8(9), 255)
+  sim.allow_panics(3)
+  expect tasks.isolated(() => Premultiplied { ..colour, red }) fails _
+  expect tasks.isolated(() => with_red(colour, red)) fails _
+  expect tasks.isolated(() => straight_grey(F64(red), 1.0)) fails _
 }
 
 test "fading scales the alpha along with the other channels" {

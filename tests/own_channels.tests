@@ -72,6 +72,19 @@ Percent is Channel {
   }
 }
 
+// This is too wide for Int, in which colour dodge, colour burn and soft light would overflow.
+type TwentyFourBit = distinct u32
+
+TwentyFourBit is Channel {
+  Wide = F64
+  zero = 0
+  full = 0xff_ffff
+  fn widen(self) -> F64 { F64(u32(self)) }
+  fn nearest(numerator: F64, denominator: F64) -> TwentyFourBit {
+    TwentyFourBit(u32((numerator / denominator).round()))
+  }
+}
+
 // A float that runs from 0 to 255, so that multiplying by its full rounds.
 type Level = distinct F64
 
@@ -112,6 +125,7 @@ test "a channel with its own arithmetic follows the standard" (source: Sample, b
 
 test "a channel with F64's arithmetic follows the standard" (source: Sample, backdrop: Sample) {
   expect_standard(source, backdrop, word => Percent(u8(scaled(word, 100))))
+  expect_standard(source, backdrop, word => TwentyFourBit(u32(scaled(word, 0xff_ffff))))
 }
 
 // The error is in steps.
@@ -145,6 +159,7 @@ test "each of these channels converts and fades to the nearest step" (sample: Sa
   expect_converts_and_fades(sample, word => Video { level: u8(16 + scaled(word, 219)) })
   expect_converts_and_fades(sample, word => Deep(u32(scaled(word, 0xffff_ffff))))
   expect_converts_and_fades(sample, word => Percent(u8(scaled(word, 100))))
+  expect_converts_and_fades(sample, word => TwentyFourBit(u32(scaled(word, 0xff_ffff))))
 }
 
 test "the largest products of a 20-bit channel fit in an Int" {
