@@ -63,8 +63,6 @@ proof fn multiplied_channel<C: Floating>(channel: C, alpha: C) {
   prove 0.0 <= product <= alpha.widen()
   times_one_is_exact(channel)
   times_one_is_exact(alpha)
-  prove if channel == C.full { identical(channel.widen(), 1.0) }
-  prove if alpha == C.full { identical(alpha.widen(), 1.0) }
   saturating_changes_nothing<C>(product)
 }
 
@@ -107,8 +105,6 @@ proof fn divided_channel<C: Floating>(channel: C, alpha: C) {
   claim C.nearest(channel.widen().times(full), alpha.widen()) == quotient
 
   times_one_is_exact(channel)
-  prove identical(full, 1.0)
-  prove if alpha == C.full { identical(alpha.widen(), 1.0) }
   prove channel.widen().times(full) == channel.widen()
     and full.times(alpha.widen()) == alpha.widen()
   prove if channel.widen() >= alpha.widen() { channel.widen() == alpha.widen() }

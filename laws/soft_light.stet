@@ -104,11 +104,6 @@ proof fn soft_light_overlap_is_near<C: Channel of Int>(
       root,
       strength * d * (strength * da),
     )
-    root_is_at_most_the_larger(
-      (strength * d).geometric_mean(strength * da),
-      strength * d,
-      strength * da,
-    )
   } else {
     prove overlap == sa * d + rounded_cubic(strength * d, 4 * d, da)
     cubic_is_near(strength * d, 4 * d, da)
@@ -142,12 +137,6 @@ proof fn roots_are_adjacent(one: Int, other: Int, square: Int) {
   claim if is_rounded_root(one, square) and is_rounded_root(other, square) {
     -1 <= one - other <= 1
   }
-}
-
-proof fn root_is_at_most_the_larger(root: Int, a: Int, b: Int) {
-  require 0 <= a <= b, is_rounded_root(root, a * b)
-
-  claim root <= b
 }
 
 // lift * (3 * (1 - x) + x²), where x is part / all, with the code's three roundings.
