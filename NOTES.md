@@ -9,7 +9,18 @@
   which would spoil a tint. For source-over the two agree.
 - SPEC.md doesn't say how much "up to rounding" allows when layers are flattened in groups. Rule 3
   allows a step for each layer, and dozens of faint `u8` layers can visibly drift. Doing better
-  would take a wider type for a group's result, which is left to the user.
+  would take a wider type for a group's result, which is left to the user. Two groupings of 128
+  layers can differ by 63 steps.
+- SPEC.md asks for "any channel type". One of more than 20 bits that picks `Int` for its arithmetic
+  compiles, and works until colour dodge, colour burn or soft light panics on some colours.
+  README.md says to use `F64` there. The alternative is 128-bit products in those three modes.
+- SPEC.md doesn't say how exact floats have to be, so these are left as rounding. Each could be
+  mended by more special cases, at some cost to every pixel.
+  - `source_atop` can move an `F64` alpha by its last digit.
+  - In a user's `F64` channel whose full is 255 or 100, an opaque backdrop can come out a last digit
+    short of opaque.
+  - Colour burn and difference can lose a channel under 1e-15 of its alpha. Burning 1e-20 with white
+    gives 0.
 
 ## Rules that must always hold
 1. Laying a fully transparent colour over another changes nothing, in any blend mode. Only the
@@ -24,6 +35,8 @@
 6. Converting loses only what it must: nothing when opaque, some precision at low alpha, and all
    colour at zero.
 7. No valid colour is refused, or makes the package crash.
+8. Rounding never turns white or black into a grey, which a later colour burn or dodge would take to
+   the other extreme. The exceptions are underflow, and a float that only just clips.
 
 ## Other rules
 - `plus` saturates at full, in alpha and in colour. Floats have no range above 1, so there's no HDR.

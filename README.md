@@ -53,8 +53,13 @@ group, where the exact answer is 105. So flatten a deep stack in `u16` or a floa
 
 ## Your own channel type
 Give its zero, its full value, and the way to and from a `Wide` type that does its arithmetic. `Int`
-suits channels of up to 20 bits, and `F64` is supplied too. For other arithmetic, make a distinct
-number that is `Arithmetic`, as tests/own_channels.tests does.
+suits channels of up to 20 bits. Beyond that, colour dodge, colour burn and soft light overflow and
+panic, so use `F64`, which is supplied too. For other arithmetic, make a distinct number that is
+`Arithmetic`, as tests/own_channels.tests does.
+
+If the channel is itself an `F64`, and its full isn't a power of two, fading and compositing can
+change a last digit that would otherwise be exact. An opaque alpha of 255 can come out as
+254.99999999999997, so round it when you save it as a byte, and don't truncate.
 
 An integer channel that uses `Int` and `rounded_quotient` rounds as the supplied ones do, whether
 its full is odd or even. With another rule for halves, or with arithmetic that keeps the default
@@ -99,12 +104,12 @@ For all five:
   is out of range or NaN, and no premultiplied channel exceeds its alpha.
 - Both conversions keep the alpha, and an opaque straight colour survives being premultiplied and
   made straight again. A transparent one becomes transparent black.
+- A mode never changes the alpha, and does nothing unless the operator shows the source where the
+  two overlap.
 
 For the three integer types:
 - Both conversions, `faded`, `over`, `composite` and `blend` give the nearest step to their formula,
   with every operator. The exception is soft light, which is within 1/2 + 1.5 / full of a step.
-- A mode never changes the alpha, and does nothing unless the operator shows the source where the
-  two overlap.
 - However n source-over layers are grouped, each channel is within n - 1 steps of the exact answer.
   So two groupings differ by 2(n - 1) steps at most, and for three layers it's two steps.
 - A premultiplied colour survives being made straight and back. A straight one that isn't
@@ -113,6 +118,9 @@ For the three integer types:
 For `F32` and `F64`:
 - Both conversions, `faded`, `over` and `composite` give exactly what their formula does when it's
   worked out in `F64` and rounded to the channel's type, however faint the colours are.
+
+To rely on there being no panic, write `claim never panics` on your own function that calls the
+package. test/importer.sh checks that this is proved for each supplied type.
 
 ## What's only tested, or checked at run time
 - That an integer's halves go up is tested. The proofs allow either way.
@@ -124,12 +132,16 @@ For `F32` and `F64`:
     7.1e-46 and 1e-307.
   - Difference and colour burn subtract, which can add 1e-15 times both alphas. So those two can
     lose a channel that's far fainter than its alpha.
+  - A channel that should be white or black is exactly that, which matters because colour burn
+    spares only exact white, and colour dodge only exact black. That leaves out underflow, and a
+    result that only just clips in those two modes or in `plus`.
   - In a stack of up to 64 layers, grouped in any way, each `over` adds at most 1.2e-7 of the
     stack's alpha for `F32`, and 1e-15 for `F64`.
 - The compiler keeps straight and premultiplied colours apart. test/misuse.sh checks that it refuses
   to mix them in a call, a list, a comparison or a record. Nothing can tell if you copy channels
   from one to the other by hand.
 - Nothing is proved of your own channel type. The tests have ones with from 1 to 2^32 - 1 steps, a
-  zero that isn't 0, and arithmetic of their own. Each colour's range is checked as it's made, so a
-  faulty type panics and can't produce an invalid colour.
+  zero that isn't 0, and arithmetic of their own, and floats whose full isn't 1. Each colour's range
+  is checked as it's made, so a faulty type can panic or give a wrong colour, but never an
+  invalid one.
 - The proofs about `faded` are for an opacity from zero to full, which is checked on every call.

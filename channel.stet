@@ -2,7 +2,7 @@
 
 part of composite
 
-// One component of a colour, which runs from `zero` to `full`.
+// One component of a colour, which runs from `zero` up to `full`, in the order of its `<`.
 //
 // A formula is worked out in the `Wide` type, and rounded to a channel once, at the end.
 pub trait Channel: Plain + Ordered {
@@ -12,7 +12,8 @@ pub trait Channel: Plain + Ordered {
   const zero: Self
   const full: Self
 
-  // How far this is above `zero`, in any unit.
+  // How far this is above `zero`, in any unit that makes `full` from 1 to 2^20 in Int, or from 1 to
+  // 1e70 in F64.
   widen(self) -> Self.Wide uses nothing
 
   // The channel whose `widen()` is nearest to numerator / denominator. The denominator is positive,
@@ -21,7 +22,8 @@ pub trait Channel: Plain + Ordered {
 }
 
 // The arithmetic that formulas need, beyond the `+`, `-` and `<` that every Number has. No argument
-// is negative, and a result that the type can't hold exactly is rounded to the nearest.
+// is negative, and a result that the type can't hold exactly is rounded to the nearest. The type
+// has to hold four times the square of `full.widen()`. A member's own product may be larger.
 pub trait Arithmetic: Number {
   times(self, other: Self) -> Self uses nothing
 
@@ -35,7 +37,7 @@ pub trait Arithmetic: Number {
     @times_fraction(part, whole)
   }
 
-  // The square root of self * other.
+  // The square root of self * other. This one may be rounded either way.
   geometric_mean(self, other: Self) -> Self uses nothing
 }
 
@@ -84,7 +86,8 @@ pub F64 is Arithmetic {
 }
 
 // Divides, and rounds to the nearest whole number, with halves going up. This is the rounding rule
-// of the supplied integer channels, and one of your own can use it for `nearest`.
+// of the supplied integer channels, and one of your own can use it for `nearest`. It panics if the
+// numerator is within half the denominator of the largest Int.
 pub inline fn rounded_quotient(numerator: Int, denominator: Int) -> Int {
   require numerator >= 0, denominator > 0
 

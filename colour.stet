@@ -116,8 +116,8 @@ inline fn divide<C: Channel>(part: C, whole: C) -> C {
 
 // Rounds sums of products of two channels to a colour.
 //
-// The limits are how `:plus` saturates. They also stop a float's rounding from taking a channel
-// just past its alpha, or the alpha past full.
+// No channel goes past the alpha, nor the alpha past full. That's how `:plus` saturates, and it
+// also stops a float's rounding from taking either just out of range.
 inline fn colour_from_products<C: Channel>(
   red: C.Wide,
   green: C.Wide,

@@ -37,7 +37,8 @@ pub fn Premultiplied.composite(
 }
 
 // Blends this colour, the source, with the backdrop where they overlap, and then composites them.
-// With `:source_atop`, for instance, it tints the backdrop and leaves its alpha alone.
+// With `:source_atop`, for instance, it tints the backdrop and leaves its alpha alone, but for a
+// float's last digit.
 pub fn Premultiplied.blend(
   self,
   backdrop: Premultiplied<C>,
