@@ -169,3 +169,20 @@ test "with other arithmetic or another rule for halves, dodge and burn add 1 / f
   expect_all_within(all_greys(10, count => Tenths(u8(count))), mode, allowed)
   expect_all_within(all_greys(10, count => TenthsDown(u8(count))), mode, allowed)
 }
+
+fn grey_24(level: Int, alpha: Int = 16_777_215) -> Premultiplied<Steps<16_777_215>> {
+  grey_steps<Steps<16_777_215>>(level, alpha)
+}
+
+test "a 24-bit channel that uses Int dodges and burns" {
+  // The formula gives 8,388,608.50000006.
+  expect grey_24(8_388_608).blend(grey_24(4_194_304), :colour_dodge) == grey_24(8_388_609)
+  expect grey_24(12_000_000).blend(grey_24(10_000_000), :colour_burn) == grey_24(7_301_982)
+  expect grey_24(4_000_000, 12_000_000).blend(grey_24(5_000_000, 15_000_000), :colour_dodge)
+    == grey_24(7_211_861, 16_271_163)
+}
+
+test "a 24-bit channel that uses Int takes soft light" {
+  expect grey_24(4_000_000).blend(grey_24(10_000_000), :soft_light) == grey_24(7_886_665)
+  expect grey_24(12_000_000).blend(grey_24(2_000_000), :soft_light) == grey_24(3_547_140)
+}
