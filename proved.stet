@@ -27,8 +27,8 @@ pub fn with_supplied_channels(
   use_everything(doubles)
 }
 
-// The widest channel that Int is said to suit, written as README.md tells a user to. Unlike the
-// supplied ones, its full is even.
+// The widest channel whose products all fit in an Int, written as README.md tells a user to. Unlike
+// the supplied ones, its full is even.
 pub type TwentyBit = distinct u32
 
 pub TwentyBit is Channel {
@@ -41,9 +41,28 @@ pub TwentyBit is Channel {
   }
 }
 
-pub fn with_own_channel(inputs: Inputs<TwentyBit>, component: Component) {
-  use_everything(inputs)
-  use_integer_laws(inputs, component)
+// The widest channel that may use Int.
+pub type TwentyFourBit = distinct u32
+
+pub TwentyFourBit is Channel {
+  Wide = Int
+  zero = 0
+  full = 16_777_216
+  fn widen(self) -> Int { Int(self) }
+  inline fn nearest(numerator: Int, denominator: Int) -> TwentyFourBit {
+    TwentyFourBit(u32(rounded_quotient(numerator, denominator)))
+  }
+}
+
+pub fn with_own_channels(
+  narrow: Inputs<TwentyBit>,
+  widest: Inputs<TwentyFourBit>,
+  component: Component,
+) {
+  use_everything(narrow)
+  use_everything(widest)
+  use_integer_laws(narrow, component)
+  use_integer_laws(widest, component)
 }
 
 fn use_everything<C: Channel>(inputs: Inputs<C>) {

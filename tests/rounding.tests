@@ -103,6 +103,38 @@ test "a channel with many steps is rounded as promised" (seed: u64) {
   expect_any_rounded<Steps<1_048_576>>(edit rng)
 }
 
+test "a channel of 21 to 24 bits is rounded as promised" (seed: u64) {
+  var rng = random.new(seed)
+  expect_any_rounded<Steps<2_097_151>>(edit rng)
+  expect_any_rounded<Steps<10_000_000>>(edit rng)
+  expect_any_rounded<Steps<16_777_215>>(edit rng)
+  expect_any_rounded<Steps<16_777_216>>(edit rng)
+}
+
+// The products are largest at the ends of the range, and where a formula changes.
+fn expect_edges_rounded<C: Channel of Int>(mode: Mode) {
+  full = C.full.widen()
+  var greys = List<Premultiplied<C>>()
+  for alpha in [1, full - 1, full] {
+    for level in [0, 1, alpha / 8, alpha / 4, alpha / 4 + 1, alpha / 2, alpha - 1, alpha] {
+      greys.push(grey_steps<C>(level, alpha))
+    }
+  }
+
+  for source in greys {
+    for backdrop in greys { expect_rounded(source, backdrop, mode) }
+  }
+}
+
+test "the largest products of a wide channel are rounded as promised" {
+  mode = each(Mode.all)
+  expect_edges_rounded<Steps<1_048_576>>(mode)
+  expect_edges_rounded<Steps<1_048_577>>(mode)
+  expect_edges_rounded<Steps<2_097_152>>(mode)
+  expect_edges_rounded<Steps<16_777_215>>(mode)
+  expect_edges_rounded<Steps<16_777_216>>(mode)
+}
+
 test "a colour burn that's just under a half rounds down, though full is even" {
   light = grey_steps<Steps<32_768>>(11_326, 11_327)
   base = grey_steps<Steps<32_768>>(16_385, 32_768)
