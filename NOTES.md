@@ -11,9 +11,6 @@
   allows a step for each layer, and dozens of faint `u8` layers can visibly drift. Doing better
   would take a wider type for a group's result, which is left to the user. Two groupings of 128
   layers can differ by 63 steps.
-- SPEC.md asks for "any channel type". One of more than 20 bits that picks `Int` for its arithmetic
-  compiles, and works until colour dodge, colour burn or soft light panics on some colours.
-  README.md says to use `F64` there. The alternative is 128-bit products in those three modes.
 - SPEC.md doesn't say how exact floats have to be, so these are left as rounding. Each could be
   mended by more special cases, at some cost to every pixel.
   - `source_atop` can move an `F64` alpha by its last digit.

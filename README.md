@@ -53,9 +53,8 @@ group, where the exact answer is 105. So flatten a deep stack in `u16` or a floa
 
 ## Your own channel type
 Give its zero, its full value, and the way to and from a `Wide` type that does its arithmetic. `Int`
-suits channels of up to 20 bits. Beyond that, colour dodge, colour burn and soft light overflow and
-panic, so use `F64`, which is supplied too. For other arithmetic, make a distinct number that is
-`Arithmetic`, as tests/own_channels.tests does.
+suits a full of up to 2^24 (16,777,216). Beyond that, use `F64`, which is supplied too. For other
+arithmetic, make a distinct number that is `Arithmetic`, as tests/own_channels.tests does.
 
 If the channel is itself an `F64`, and its full isn't a power of two, fading and compositing can
 change a last digit that would otherwise be exact. An opaque alpha of 255 can come out as
@@ -93,10 +92,10 @@ It draws a chart of every mode and operator. bench/main.stet, built the same way
     stet build demo/main.stet -o tmp/demo && tmp/demo > tmp/chart.ppm
 
 ## What's proved
-The laws are in proved.stet and laws/. They're proved for the four supplied types, and for one such
-as a user would write: a 20-bit integer whose full is even.
+The laws are in proved.stet and laws/. They're proved for the four supplied types, and for two such
+as a user would write: integers that use `Int`, whose fulls are 2^20 and 2^24.
 
-For all five:
+For all six:
 - A fully transparent source leaves the backdrop unchanged in every mode. With a masking operator,
   the result is transparent instead.
 - `checked` accepts exactly the valid colours, and keeps their channels as they were given.
@@ -107,7 +106,7 @@ For all five:
 - A mode never changes the alpha, and does nothing unless the operator shows the source where the
   two overlap.
 
-For the three integer types:
+For the four integer types:
 - Both conversions, `faded`, `over`, `composite` and `blend` give the nearest step to their formula,
   with every operator. The exception is soft light, which is within 1/2 + 1.5 / full of a step.
 - However n source-over layers are grouped, each channel is within n - 1 steps of the exact answer.

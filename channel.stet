@@ -6,13 +6,13 @@ part of composite
 //
 // A formula is worked out in the `Wide` type, and rounded to a channel once, at the end.
 pub trait Channel: Plain + Ordered {
-  // Int suits a channel of up to 20 bits, and F64 suits most others.
+  // Int suits a channel of up to 24 bits, and F64 suits most others.
   type Wide: Arithmetic
 
   const zero: Self
   const full: Self
 
-  // How far this is above `zero`, in any unit that makes `full` from 1 to 2^20 in Int, or from 1 to
+  // How far this is above `zero`, in any unit that makes `full` from 1 to 2^24 in Int, or from 1 to
   // 1e70 in F64.
   widen(self) -> Self.Wide uses nothing
 
@@ -30,9 +30,15 @@ pub trait Arithmetic: Number {
   // self * part / whole, where `whole` is positive.
   times_fraction(self, part: Self, whole: Self) -> Self uses nothing
 
-  // The same, for a term of a sum that will be rounded to a multiple of `step`. Rounding twice can
-  // turn what's just under half a step into a half, so an integer type should avoid that as Int
-  // does.
+  // The same, in a formula for a channel whose `full.widen()` is `full`. So self * part is at most
+  // three times its cube, which lets Int be quicker for a narrow channel.
+  times_fraction_within(self, part: Self, whole: Self, _full: Self) -> Self uses nothing {
+    @times_fraction(part, whole)
+  }
+
+  // The same again, for a term of a sum that will be rounded to a multiple of `step`, which is
+  // `full.widen()`. Rounding twice can turn what's just under half a step into a half, so an
+  // integer type should avoid that as Int does.
   times_fraction_before_rounding(self, part: Self, whole: Self, _step: Self) -> Self uses nothing {
     @times_fraction(part, whole)
   }
@@ -41,6 +47,9 @@ pub trait Arithmetic: Number {
   geometric_mean(self, other: Self) -> Self uses nothing
 }
 
+// Up to this full, a product of three channels fits in an Int. Beyond it, one takes 128 bits.
+const narrow_full = 1 << 20
+
 pub Int is Arithmetic {
   inline fn times(self, other: Int) -> Int { self * other }
 
@@ -48,18 +57,30 @@ pub Int is Arithmetic {
     claim if self >= 0 and 0 <= part <= whole { 0 <= result <= self }
 
     prove if self >= 0 and 0 <= part <= whole { 0 <= self * part <= self * whole }
-    rounded_quotient(self * part, whole)
+    Int((i128(self) * part + whole / 2) / whole)
+  }
+
+  inline fn times_fraction_within(self, part: Int, whole: Int, full: Int) -> Int {
+    claim if self >= 0 and 0 <= part <= whole { 0 <= result <= self }
+
+    prove if self >= 0 and 0 <= part <= whole { 0 <= self * part <= self * whole }
+    if full <= narrow_full {
+      rounded_quotient(self * part, whole)
+    } else {
+      @times_fraction(part, whole)
+    }
   }
 
   // The sum goes up once it reaches half a step. Half of an even step is a whole number, which
   // rounding down never reaches early. Half of an odd one is where rounding to the nearest goes up.
   inline fn times_fraction_before_rounding(self, part: Int, whole: Int, step: Int) -> Int {
-    if step % 2 == 0 { self * part / whole } else { rounded_quotient(self * part, whole) }
+    if step % 2 != 0 { return @times_fraction_within(part, whole, step) }
+    if step <= narrow_full { self * part / whole } else { Int(i128(self) * part / whole) }
   }
 
   // The product may not fit in an Int, but its root is well within a float's precision.
   inline fn geometric_mean(self, other: Int) -> Int {
-    claim if 0 <= self <= other <= 1 << 40 { 0 <= result <= other }
+    claim if 0 <= self <= other <= 1 << 48 { 0 <= result <= other }
 
     Int((F64(self) * F64(other)).sqrt() + 0.5)
   }

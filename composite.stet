@@ -39,7 +39,9 @@ pub fn Premultiplied.composite(
 // Blends this colour, the source, with the backdrop where they overlap, and then composites them.
 // With `:source_atop`, for instance, it tints the backdrop and leaves its alpha alone, but for a
 // float's last digit.
-pub fn Premultiplied.blend(
+//
+// It's too large to be inlined unasked, and a call for each pixel adds up to a quarter to its time.
+pub inline fn Premultiplied.blend(
   self,
   backdrop: Premultiplied<C>,
   mode: Mode,

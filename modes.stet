@@ -101,20 +101,21 @@ inline fn soft_light<C: Channel>(light: Layer<C>, base: Layer<C>) -> C.Wide {
   claim never panics
   claim is_safe_to_sum<C>(result)
 
+  full = C.full.widen()
   headroom = light.headroom()
-  prove 0 <= headroom <= C.full.widen()
+  prove 0 <= headroom <= full
   if light.value <= headroom {
     strength = headroom - light.value
-    prove 0 <= strength <= C.full.widen()
+    prove 0 <= strength <= full
     prove is_product<C>(strength.times(base.value))
     return (light.value + light.value).times(base.value)
-      + strength.times(base.value).times_fraction(base.value, base.alpha)
+      + strength.times(base.value).times_fraction_within(base.value, base.alpha, full)
   }
 
   strength = light.value - headroom
   lift = strength.times(base.value)
   quadrupled = (base.value + base.value) + (base.value + base.value)
-  prove 0 <= strength <= C.full.widen()
+  prove 0 <= strength <= full
   prove is_product<C>(lift)
   if quadrupled > base.alpha {
     prove is_product<C>(strength.times(base.alpha))
@@ -124,9 +125,12 @@ inline fn soft_light<C: Channel>(light: Layer<C>, base: Layer<C>) -> C.Wide {
   // For a dark base b, the standard replaces the root by 16b³ - 12b² + 4b, which is b plus
   // b * (3 * (1 - 4b) + (4b)²).
   prove 0 <= base.alpha - quadrupled <= base.alpha
-  light.alpha.times(base.value)
-    + (lift + lift + lift).times_fraction(base.alpha - quadrupled, base.alpha)
-    + lift.times_fraction(quadrupled, base.alpha).times_fraction(quadrupled, base.alpha)
+  linear = (lift + lift + lift).times_fraction_within(base.alpha - quadrupled, base.alpha, full)
+  scaled = lift.times_fraction_within(quadrupled, base.alpha, full)
+  squared = scaled.times_fraction_within(quadrupled, base.alpha, full)
+  prove 0 <= linear <= lift + lift + lift and 0 <= squared <= lift
+  prove is_product<C>(light.alpha.times(base.value))
+  light.alpha.times(base.value) + linear + squared
 }
 
 // Whether this is in the range of a product of two channels.

@@ -125,7 +125,7 @@ proof fn dark_light_is_near(s: Int, sa: Int, d: Int, da: Int) {
 
 // This is a lemma, written as code since the prover only follows the float arithmetic there.
 fn mean(a: Int, b: Int) -> Int {
-  require 0 <= a <= 1 << 40, 0 <= b <= 1 << 40
+  require 0 <= a <= 1 << 48, 0 <= b <= 1 << 48
 
   claim is_rounded_root(result, a * b)
   claim result == a.geometric_mean(b)

@@ -5,8 +5,8 @@ import tasks
 import ./model
 import ./samples { Sample, pixel }
 
-// The widest integer channel that Int's arithmetic is said to suit. Its `full` is even, so products
-// can land halfway between two steps.
+// The widest integer channel whose products all fit in an Int. Its `full` is even, so they can land
+// halfway between two steps.
 type Fixed = distinct Int
 
 Fixed is Channel {
@@ -72,7 +72,7 @@ Percent is Channel {
   }
 }
 
-// This is too wide for Int, in which colour dodge, colour burn and soft light would overflow.
+// A wide integer channel that uses F64's arithmetic.
 type TwentyFourBit = distinct u32
 
 TwentyFourBit is Channel {
