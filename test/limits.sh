@@ -1,0 +1,70 @@
+#!/bin/sh
+# Checks that a channel which is too wide for its arithmetic doesn't compile, whatever the program
+# does with it, and that one which is just at the limit runs in every mode.
+set -eu
+
+mkdir -p tmp
+folder=$(mktemp -d tmp/limits_XXXXXX)
+trap 'rm -rf "$folder"' EXIT
+
+# The arguments are the declaration of a channel called Own, and the body of main.
+run() {
+  cat > "$folder/main.stet" <<END
+import composite
+
+$1
+
+fn main() {
+  $2
+}
+END
+  stet run "$folder/main.stet" > "$folder/report" 2>&1
+}
+
+fail() {
+  echo "$1"
+  cat "$folder/main.stet" "$folder/report"
+  exit 1
+}
+
+# The arguments are the channel at its limit, the same one beyond it, the body of main, and a
+# pattern for the message.
+refused() {
+  run "$1" "$3" || fail "This should run."
+  if run "$2" "$3"; then fail "This runs, and shouldn't."; fi
+  grep -q "error: const-not-computable: .*$4" "$folder/report" || fail "This should say: $4"
+}
+
+# The argument is its full.
+integer() {
+  cat <<END
+type Own = distinct u32
+
+Own is composite.Channel {
+  Wide = Int
+  zero = 0
+  full = $1
+  fn widen(self) -> Int { Int(self) }
+  fn nearest(numerator: Int, denominator: Int) -> Own {
+    Own(composite.rounded_quotient(numerator, denominator))
+  }
+}
+END
+}
+
+use_f64='16,777,216.*F64'
+
+lay_nothing='clear = composite.Premultiplied<Own>.transparent()
+  _ = clear.over(clear)'
+
+refused "$(integer 16_777_216)" "$(integer 16_777_217)" "$lay_nothing" "$use_f64"
+
+every_mode='(light, dark) = (Own(12_000_000), Own(2_000_000))
+  opaque = composite.Premultiplied { red: light, green: dark, blue: Own.zero, alpha: Own.full }
+  for mode in composite.Mode.all {
+    for colour in [opaque, opaque.faded(15_000_000)] {
+      _ = colour.blend(colour, mode)
+    }
+  }'
+
+refused "$(integer 16_777_216)" "$(integer 16_777_217)" "$every_mode" "$use_f64"
