@@ -68,3 +68,58 @@ every_mode='(light, dark) = (Own(12_000_000), Own(2_000_000))
   }'
 
 refused "$(integer 16_777_216)" "$(integer 16_777_217)" "$every_mode" "$use_f64"
+
+# A generic channel is only checked where it's used, so this tries each way to come by a colour.
+# The argument is how far its full is above its zero, once it's widened.
+generic() {
+  cat <<END
+data Offset<n> { level: Int }
+Offset is Ordered
+
+Offset<n> is composite.Channel {
+  Wide = Int
+  zero = Offset<n> { level: 1_000 }
+  full = Offset<n> { level: 1_000 + n }
+  fn widen(self) -> Int { @level - 1_000 }
+  fn nearest(numerator: Int, denominator: Int) -> Offset<n> {
+    Offset<n> { level: 1_000 + composite.rounded_quotient(numerator, denominator) }
+  }
+}
+
+type Own = Offset<$1>
+END
+}
+
+for make in \
+  'Premultiplied<Own>.transparent()' \
+  'Premultiplied { red: full, green: full, blue: full, alpha: full }' \
+  'Straight { red: full, green: full, blue: full, alpha: full }' \
+  'Premultiplied.checked(full, full, full, full)' \
+  'Straight.checked(full, full, full, full)'
+do
+  refused "$(generic 16_777_216)" "$(generic 16_777_217)" "full = Own.full
+  _ = (full, composite.$make)" "$use_f64"
+done
+
+# F64 has a limit too. The argument is the channel's full.
+float() {
+  cat <<END
+type Own = distinct F64
+
+Own is composite.Channel {
+  Wide = F64
+  zero = 0.0
+  full = $1
+  fn widen(self) -> F64 { F64(self) }
+  fn nearest(numerator: F64, denominator: F64) -> Own { Own(numerator / denominator) }
+}
+END
+}
+
+# Past the limit, this is the first to go wrong, by turning a grey white.
+soft_light='level = Own(F64(Own.full) * 0.75)
+  grey = composite.Premultiplied { red: level, green: level, blue: level, alpha: Own.full }
+  if grey.blend(grey, :soft_light).red == Own.full { panic("soft light gave white") }'
+
+refused "$(float 1e70)" "$(float 1e100)" "$soft_light" '1e70'
+refused "$(float 1e70)" "$(float 1.1e70)" "$lay_nothing" '1e70'
