@@ -1,16 +1,22 @@
 #!/bin/sh
 # Checks that a channel which is too wide for its arithmetic doesn't compile, whatever the program
 # does with it, and that one which is just at the limit runs in every mode.
+#
+# The program adds the package as a user's would, since the compiler then shows less of its errors.
 set -eu
 
-mkdir -p tmp
-folder=$(mktemp -d tmp/limits_XXXXXX)
+package=$(pwd)
+folder=$(mktemp -d)
 trap 'rm -rf "$folder"' EXIT
+
+stet new "$folder/painter" tool empty
+cd "$folder/painter"
+stet add "$package" local/composite
 
 # The arguments are the declaration of a channel called Own, and the body of main.
 run() {
-  cat > "$folder/main.stet" <<END
-import composite
+  cat > src/main.stet <<END
+import local/composite
 
 $1
 
@@ -18,12 +24,12 @@ fn main() {
   $2
 }
 END
-  stet run "$folder/main.stet" > "$folder/report" 2>&1
+  stet run src/main.stet > report 2>&1
 }
 
 fail() {
   echo "$1"
-  cat "$folder/main.stet" "$folder/report"
+  cat src/main.stet report
   exit 1
 }
 
@@ -32,7 +38,7 @@ fail() {
 refused() {
   run "$1" "$3" || fail "This should run."
   if run "$2" "$3"; then fail "This runs, and shouldn't."; fi
-  grep -q "error: const-not-computable: .*$4" "$folder/report" || fail "This should say: $4"
+  grep -q "error: refused: .*$4" report || fail "This should say: $4"
 }
 
 # The argument is its full.
