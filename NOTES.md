@@ -34,6 +34,8 @@
 7. No valid colour is refused, or makes the package crash.
 8. Rounding never turns white or black into a grey, which a later colour burn or dodge would take to
    the other extreme. The exceptions are underflow, and a float that only just clips.
+9. Whether a channel type works never depends on the colours or the mode that it meets. One that's
+   too wide for `Int` or `F64` doesn't compile, and so has no valid colours.
 
 ## Other rules
 - `plus` saturates at full, in alpha and in colour. Floats have no range above 1, so there's no HDR.

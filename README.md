@@ -53,8 +53,11 @@ group, where the exact answer is 105. So flatten a deep stack in `u16` or a floa
 
 ## Your own channel type
 Give its zero, its full value, and the way to and from a `Wide` type that does its arithmetic. `Int`
-suits a full of up to 2^24 (16,777,216). Beyond that, use `F64`, which is supplied too. For other
-arithmetic, make a distinct number that is `Arithmetic`, as tests/own_channels.tests does.
+suits a full of up to 2^24 (16,777,216), once it's widened. Beyond that, use `F64`, which is supplied
+too, and suits one from 1 to 1e70. A channel that's above its limit doesn't compile.
+
+For other arithmetic, make a distinct number that is `Arithmetic`, as tests/own_channels.tests does.
+If that has a limit, give it an `objection_as_full`.
 
 If the channel is itself an `F64`, and its full isn't a power of two, fading and compositing can
 change a last digit that would otherwise be exact. An opaque alpha of 255 can come out as
@@ -139,6 +142,7 @@ package. test/importer.sh checks that this is proved for each supplied type.
 - The compiler keeps straight and premultiplied colours apart. test/misuse.sh checks that it refuses
   to mix them in a call, a list, a comparison or a record. Nothing can tell if you copy channels
   from one to the other by hand.
+- test/limits.sh checks that a channel above the limit of `Int` or `F64` doesn't compile.
 - Nothing is proved of your own channel type. The tests have ones with from 1 to 2^32 - 1 steps, a
   zero that isn't 0, and arithmetic of their own, and floats whose full isn't 1. Each colour's range
   is checked as it's made, so a faulty type can panic or give a wrong colour, but never an

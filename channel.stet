@@ -12,6 +12,10 @@ pub trait Channel: Plain + Ordered {
   const zero: Self
   const full: Self
 
+  // Leave this out of your own type. Working it out stops the build if `full` is too large for
+  // `Wide`, so that a type can't work for some colours and modes, and fail for others.
+  const fits_wide: Bool = refuse_if_any(Self.full.widen().objection_as_full())
+
   // How far this is above `zero`, in any unit that makes `full` from 1 to 2^24 in Int, or from 1 to
   // 1e70 in F64.
   widen(self) -> Self.Wide uses nothing
@@ -45,6 +49,15 @@ pub trait Arithmetic: Number {
 
   // The square root of self * other. This one may be rounded either way.
   geometric_mean(self, other: Self) -> Self uses nothing
+
+  // Why a channel's `full.widen()` can't be this large, or none if it can. The compiler shows this.
+  objection_as_full(self) -> Text? uses nothing { none }
+}
+
+// A constant's panic would stop the build too, but a package's users aren't shown its message.
+fn refuse_if_any(objection: Text?) -> Bool {
+  if objection is some(message) { fail Refused { message } }
+  true
 }
 
 // Up to this full, a product of three channels fits in an Int. Beyond it, one takes 128 bits.
@@ -84,6 +97,12 @@ pub Int is Arithmetic {
 
     Int((F64(self) * F64(other)).sqrt() + 0.5)
   }
+
+  // Not far beyond this, `geometric_mean` would be more than one off.
+  fn objection_as_full(self) -> Text? {
+    if self <= 1 << 24 { return none }
+    "With Int, a channel's full is 2^24 (16,777,216) at most. Use F64 as its Wide."
+  }
 }
 
 pub F64 is Arithmetic {
@@ -103,6 +122,12 @@ pub F64 is Arithmetic {
   inline fn geometric_mean(self, other: F64) -> F64 {
     product = self * other
     if product >= F64.smallest_normal() { product.sqrt() } else { @sqrt() * other.sqrt() }
+  }
+
+  // Soft light multiplies four channels together.
+  fn objection_as_full(self) -> Text? {
+    if self <= 1e70 { return none }
+    "With F64, a channel's full is 1e70 at most. Have its widen use a larger unit."
   }
 }
 

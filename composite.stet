@@ -2,6 +2,8 @@
 
 pub module
 
+import type_parts { Refused }
+
 part channel, colour, operators, modes
 
 // Lays this colour over the backdrop, as ordinary layers are.
