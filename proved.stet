@@ -4,7 +4,7 @@ import ./composite {
   Arithmetic, Channel, Layer, Mode, Operator, Premultiplied, Straight, rounded_quotient,
 }
 
-part laws/floats, laws/modes, laws/soft_light, laws/stacks
+part laws/alphas, laws/floats, laws/modes, laws/soft_light, laws/stacks
 
 // Any arguments at all.
 pub data Inputs<C: Channel> {
@@ -69,6 +69,8 @@ fn use_everything<C: Channel>(inputs: Inputs<C>) {
   Inputs { paint, source, backdrop, mode, operator } = inputs
   stays_in_range(paint, source)
   modes_only_colour_the_overlap(source, backdrop, mode, operator)
+  operators_keep_alphas(source, backdrop, operator)
+  fading_by_full_changes_nothing(source)
   _ = Straight.checked(paint.red, paint.green, paint.blue, paint.alpha)
   _ = Premultiplied.checked(paint.red, paint.green, paint.blue, paint.alpha)
   _ = paint.premultiplied()

@@ -1,5 +1,6 @@
 // The alphas that rounding mustn't move, even by a float's last digit.
-import composite { Channel, Premultiplied }
+import composite { Channel, Mode, Operator, Premultiplied, rounded_quotient }
+import random { Rng }
 
 // A user's float, whose full is n.
 data UpTo<n> { value: F64 }
@@ -55,4 +56,112 @@ test "white atop white is exactly the white whose alpha is kept" {
 
 test "fading by full changes nothing, in a channel whose full is 100" {
   expect white<UpTo<100>>(0.007).faded(UpTo<100>.full) == white<UpTo<100>>(0.007)
+}
+
+// A float from 0 to 255 that widens to a full of 1, so that even widening it and back rounds.
+type Normalised = distinct F64
+
+Normalised is Channel {
+  Wide = F64
+  zero = 0.0
+  full = 255.0
+  fn widen(self) -> F64 { F64(self) / 255.0 }
+  fn nearest(numerator: F64, denominator: F64) -> Normalised {
+    Normalised(numerator / denominator * 255.0)
+  }
+}
+
+type Percent = distinct u8
+
+Percent is Channel {
+  Wide = Int
+  zero = 0
+  full = 100
+  fn widen(self) -> Int { Int(self) }
+  fn nearest(numerator: Int, denominator: Int) -> Percent {
+    Percent(rounded_quotient(numerator, denominator))
+  }
+}
+
+// The red is white, the green is black and the blue is a grey. `channel` takes from 0 to 1.
+fn contrast<C: Channel>(alpha: F64, grey: F64, channel: fn(F64) -> C) -> Premultiplied<C> {
+  top = channel(alpha)
+  Premultiplied { red: top, green: C.zero, blue: channel(alpha * grey), alpha: top }
+}
+
+// The alpha that the result has to have, if there's to be no rounding.
+fn kept_alpha<C: Channel>(operator: Operator, source: C, backdrop: C) -> C? {
+  match operator {
+    :source_over | :destination_over | :plus if max(source, backdrop) == C.full => C.full
+    :source_atop | :destination => backdrop
+    :destination_in if source == C.full => backdrop
+    :destination_atop | :source => source
+    :source_in if backdrop == C.full => source
+    else => none
+  }
+}
+
+fn expect_kept<C: Channel>(source: Premultiplied<C>, backdrop: Premultiplied<C>) {
+  expect source.faded(C.full) == source
+  if backdrop.alpha == C.full { expect source.over(backdrop).alpha == C.full }
+  for operator in Operator.all {
+    alpha = kept_alpha(operator, source.alpha, backdrop.alpha) else continue
+    composited = source.composite(backdrop, operator)
+    expect composited.alpha == alpha and composited.red == alpha and composited.green == C.zero
+    for mode in Mode.all {
+      blended = source.blend(backdrop, mode, operator)
+      expect blended.alpha == alpha
+
+      // A mode can lose black to underflow, as NOTES.md's rule 8 allows.
+      if F64(alpha.widen()) > 1e-307 { expect blended.green == C.zero }
+
+      // In these two, white on white is black.
+      if mode is not :difference | :exclusion { expect blended.red == alpha }
+    }
+  }
+}
+
+fn any_alpha(edit rng: Rng) -> F64 {
+  match rng.below(6) {
+    0 => [0.0, 0.5, 1.0][rng.below(3)]
+    1 => 1.0 - rng.float().ldexp(-rng.below(54))
+    2 => rng.float().ldexp(-rng.below(1_074))
+    else => rng.float().powi(3)  // A plain `rng.float()` is too round for 1 - alpha to round.
+  }
+}
+
+fn expect_any_kept<C: Channel>(edit rng: Rng, channel: fn(F64) -> C) {
+  one = contrast(any_alpha(edit rng), rng.float(), channel)
+  other = contrast(any_alpha(edit rng), rng.float(), channel)
+  opaque = contrast(1.0, rng.float(), channel)
+  expect_kept(one, other)
+  expect_kept(one, opaque)
+  expect_kept(opaque, other)
+}
+
+test "the supplied channels keep these alphas, and white and black, in every mode" (seed: u64) {
+  var rng = random.new(seed)
+  expect_any_kept(edit rng, level => u8((level * 255.0).round()))
+  expect_any_kept(edit rng, level => u16((level * 65_535.0).round()))
+  expect_any_kept(edit rng, level => F32(level))
+  expect_any_kept(edit rng, level => level)
+}
+
+test "a user's channels keep these alphas, and white and black, in every mode" (seed: u64) {
+  var rng = random.new(seed)
+  expect_any_kept(edit rng, level => UpTo<3> { value: level * 3.0 })
+  expect_any_kept(edit rng, level => UpTo<100> { value: level * 100.0 })
+  expect_any_kept(edit rng, level => UpTo<255> { value: level * 255.0 })
+  expect_any_kept(edit rng, level => Normalised(level * 255.0))
+  expect_any_kept(edit rng, level => Percent(u8((level * 100.0).round())))
+}
+
+// Half of the smallest float rounds to nothing.
+test "the faintest colours keep their alphas, and white and black" {
+  alphas = [5e-324, 1e-323, 1.5e-323, 1e-200, 0.25, 0.5, 0.75, 1.0]
+  for source in alphas {
+    for backdrop in alphas {
+      expect_kept(contrast(source, 0.5, level => level), contrast(backdrop, 0.5, level => level))
+    }
+  }
 }
