@@ -13,9 +13,6 @@
   layers can differ by 63 steps.
 - SPEC.md doesn't say how exact floats have to be, so these are left as rounding. Each could be
   mended by more special cases, at some cost to every pixel.
-  - `source_atop` can move an `F64` alpha by its last digit.
-  - In a user's `F64` channel whose full is 255 or 100, an opaque backdrop can come out a last digit
-    short of opaque.
   - Colour burn and difference can lose a channel under 1e-15 of its alpha. Burning 1e-20 with white
     gives 0.
 
@@ -36,6 +33,8 @@
    the other extreme. The exceptions are underflow, and a float that only just clips.
 9. Whether a channel type works never depends on the colours or the mode that it meets. One that's
    too wide for `Int` or `F64` doesn't compile, and so has no valid colours.
+10. Laying anything over an opaque picture leaves it exactly opaque, and tinting atop a picture
+    leaves its alpha exactly as it was. README.md lists all the alphas that are exact.
 
 ## Other rules
 - `plus` saturates at full, in alpha and in colour. Floats have no range above 1, so there's no HDR.

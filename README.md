@@ -47,6 +47,15 @@ those.
 Integers go to the nearest step, and halves go up. Soft light also rounds on the way, so it can be
 a further 1.5 / full of a step off, which is 0.006 for `u8`.
 
+**Exact alphas:** these never move by so much as a float's last digit, in any mode or channel type,
+and a white channel comes out as exactly its alpha.
+- `source_over`, `destination_over` and `plus` give an opaque result if either colour is opaque.
+- `source_atop` and `destination` keep the backdrop's alpha, and so does `destination_in` with an
+  opaque source.
+- `destination_atop` and `source` keep the source's alpha, and so does `source_in` with an opaque
+  backdrop.
+- Fading by full changes no channel.
+
 **Groups:** source-over layers can be flattened in any grouping, but each `over` rounds, and that
 adds up. In `u8`, 48 black layers of alpha 1 over a grey of 127 give 127 one at a time, and 103 as a
 group, where the exact answer is 105. So flatten a deep stack in `u16` or a float.
@@ -60,8 +69,8 @@ For other arithmetic, make a distinct number that is `Arithmetic`, as tests/own_
 If that has a limit, give it an `objection_as_full`.
 
 If the channel is itself an `F64`, and its full isn't a power of two, fading and compositing can
-change a last digit that would otherwise be exact. An opaque alpha of 255 can come out as
-254.99999999999997, so round it when you save it as a byte, and don't truncate.
+change a last digit that would otherwise be exact, though never one of the exact alphas above. So
+round a channel when you save it as a byte, and don't truncate.
 
 An integer channel that uses `Int` and `rounded_quotient` rounds as the supplied ones do, whether
 its full is odd or even. With another rule for halves, or with arithmetic that keeps the default
@@ -108,6 +117,9 @@ For all six:
   made straight again. A transparent one becomes transparent black.
 - A mode never changes the alpha, and does nothing unless the operator shows the source where the
   two overlap.
+- The exact alphas are exact, except for one case that's only tested: that `source_over` leaves an
+  opaque `F32` or `F64` backdrop opaque. For a user's `F64` channel from 0 to 255, they're all
+  proved of `composite` and `faded`.
 
 For the four integer types:
 - Both conversions, `faded`, `over`, `composite` and `blend` give the nearest step to their formula,
@@ -120,6 +132,10 @@ For the four integer types:
 For `F32` and `F64`:
 - Both conversions, `faded`, `over` and `composite` give exactly what their formula does when it's
   worked out in `F64` and rounded to the channel's type, however faint the colours are.
+- The exception is where the formula misses an exact alpha, which can only be with `source_atop`,
+  `destination_atop`, or `destination_over` and an opaque source. Then a channel that the formula
+  makes white, or puts above the exact alpha, is that alpha, and the others are the formula's. If the
+  formula underflows to nothing, the result is the colour whose alpha is kept.
 
 To rely on there being no panic, write `claim never panics` on your own function that calls the
 package. test/importer.sh checks that this is proved for each supplied type.
@@ -142,6 +158,8 @@ package. test/importer.sh checks that this is proved for each supplied type.
 - The compiler keeps straight and premultiplied colours apart. test/misuse.sh checks that it refuses
   to mix them in a call, a list, a comparison or a record. Nothing can tell if you copy channels
   from one to the other by hand.
+- The exact alphas are tested in every mode, for the supplied types and five such as a user would
+  write. So is white on white staying white with them.
 - test/limits.sh checks that a channel above the limit of `Int` or `F64` doesn't compile.
 - Nothing is proved of your own channel type. The tests have ones with from 1 to 2^32 - 1 steps, a
   zero that isn't 0, and arithmetic of their own, and floats whose full isn't 1. Each colour's range

@@ -29,6 +29,9 @@ pub trait Channel: Plain + Ordered {
 // is negative, and a result that the type can't hold exactly is rounded to the nearest. The type
 // has to hold four times the square of `full.widen()`. A member's own product may be larger.
 pub trait Arithmetic: Number {
+  // Whether `+`, `-` and `times` never round. Then no alpha can slip, and none has to be put back.
+  const is_exact: Bool = false
+
   times(self, other: Self) -> Self uses nothing
 
   // self * part / whole, where `whole` is positive.
@@ -64,6 +67,8 @@ fn refuse_if_any(objection: Text?) -> Bool {
 const narrow_full = 1 << 20
 
 pub Int is Arithmetic {
+  is_exact = true
+
   inline fn times(self, other: Int) -> Int { self * other }
 
   inline fn times_fraction(self, part: Int, whole: Int) -> Int {

@@ -90,6 +90,7 @@ pub fn Premultiplied.faded(self, opacity: C) -> Premultiplied<C> {
 
   claim never panics
 
+  if not C.Wide.is_exact and opacity == C.full { return self }
   weight = opacity.widen()
   colour_from_products<C>(
     red: @red.widen().times(weight),

@@ -16,7 +16,7 @@ pub fn Premultiplied.over(self, backdrop: Premultiplied<C>) -> Premultiplied<C> 
 }
 
 // Combines this colour, the source, with the backdrop by a Porter-Duff operator.
-pub fn Premultiplied.composite(
+pub inline fn Premultiplied.composite(
   self,
   backdrop: Premultiplied<C>,
   operator: Operator,
@@ -30,19 +30,19 @@ pub fn Premultiplied.composite(
   }
 
   weights = operator.weights(@alpha, backdrop.alpha)
-  colour_from_products<C>(
+  rounded = colour_from_products<C>(
     red: weights.sum(@red, backdrop.red),
     green: weights.sum(@green, backdrop.green),
     blue: weights.sum(@blue, backdrop.blue),
     alpha: weights.sum(@alpha, backdrop.alpha),
   )
+  rounded.with_alpha_restored(self, backdrop, operator)
 }
 
 // Blends this colour, the source, with the backdrop where they overlap, and then composites them.
-// With `:source_atop`, for instance, it tints the backdrop and leaves its alpha alone, but for a
-// float's last digit.
+// With `:source_atop`, for instance, it tints the backdrop and leaves its alpha alone.
 //
-// It's too large to be inlined unasked, and a call for each pixel adds up to a quarter to its time.
+// This and `composite` are too large to be inlined unasked, and a call for each pixel is slower.
 pub inline fn Premultiplied.blend(
   self,
   backdrop: Premultiplied<C>,
@@ -70,12 +70,40 @@ pub inline fn Premultiplied.blend(
   // or a colour burn that's laid on it later could turn it black.
   white = rest.sum(@alpha, backdrop.alpha) + @alpha.widen().times(backdrop.alpha.widen())
   alpha = weights.sum(@alpha, backdrop.alpha)
-  colour_from_products<C>(
+  rounded = colour_from_products<C>(
     red: if red < white { red } else { alpha },
     green: if green < white { green } else { alpha },
     blue: if blue < white { blue } else { alpha },
     alpha,
   )
+  rounded.with_alpha_restored(self, backdrop, operator)
+}
+
+// A float's rounding can move an alpha that the operator keeps. This puts it back, and takes any
+// white channel along with it.
+inline fn Premultiplied.with_alpha_restored(
+  self,
+  source: Premultiplied<C>,
+  backdrop: Premultiplied<C>,
+  operator: Operator,
+) -> Premultiplied<C> {
+  if C.Wide.is_exact { return self }
+
+  // This keeps `over` quick if full is 1, since rounding never takes a + (1 - a) away from 1.
+  full = C.full.widen()
+  if full.times(full) == full and operator is :source_over { return self }
+
+  giver = operator.alpha_giver(source, backdrop) else return self
+  if @alpha == giver.alpha { return self }
+
+  // If it all underflowed, there's no telling white from black here, but there is in the giver.
+  if @alpha == C.zero { return giver }
+  Premultiplied {
+    red: if @red == @alpha { giver.alpha } else { min(@red, giver.alpha) },
+    green: if @green == @alpha { giver.alpha } else { min(@green, giver.alpha) },
+    blue: if @blue == @alpha { giver.alpha } else { min(@blue, giver.alpha) },
+    alpha: giver.alpha,
+  }
 }
 
 // A fully transparent source changes nothing, except with the operators that erase by design.

@@ -51,5 +51,22 @@ inline fn Share.weight<C: Channel>(self, other_alpha: C) -> C.Wide {
   }
 }
 
+// The colour whose alpha is also the result's, if the formula comes down to that.
+inline fn Operator.alpha_giver<C: Channel>(
+  self,
+  source: Premultiplied<C>,
+  backdrop: Premultiplied<C>,
+) -> Premultiplied<C>? {
+  match self {
+    :source | :destination_atop => source
+    :destination | :source_atop => backdrop
+    :source_in if backdrop.alpha == C.full => source
+    :destination_in if source.alpha == C.full => backdrop
+    :source_over | :destination_over | :plus if source.alpha == C.full => source
+    :source_over | :destination_over | :plus if backdrop.alpha == C.full => backdrop
+    else => none
+  }
+}
+
 // Whether the operator erases the backdrop where the source is transparent, as a mask does.
 pub fn Operator.is_masking(self) -> Bool { @backdrop_share is :nothing | :inside }

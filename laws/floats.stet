@@ -131,6 +131,24 @@ fn fading_floats_multiplies<C: Floating>(colour: Premultiplied<C>, opacity: C) {
   claim faded.red == C.rounded(colour.red.widen() * opacity.widen())
   claim faded.green == C.rounded(colour.green.widen() * opacity.widen())
   claim faded.blue == C.rounded(colour.blue.widen() * opacity.widen())
+
+  proof faded_channel(colour.alpha, colour.alpha, opacity)
+  proof faded_channel(colour.red, colour.alpha, opacity)
+  proof faded_channel(colour.green, colour.alpha, opacity)
+  proof faded_channel(colour.blue, colour.alpha, opacity)
+}
+
+proof fn faded_channel<C: Floating>(channel: C, alpha: C, opacity: C) {
+  require C.zero <= channel <= alpha <= C.full, C.zero <= opacity <= C.full
+
+  spec product = channel.widen() * opacity.widen()
+
+  claim if opacity == C.full { C.rounded(product) == channel }
+  claim saturated<C>(product) == C.rounded(product)
+  claim C.zero <= C.rounded(product) <= C.rounded(alpha.widen() * opacity.widen()) <= C.full
+
+  multiplied_channel(channel, opacity)
+  multiplied_channel(alpha, opacity)
 }
 
 // What Porter and Duff multiply the source and the backdrop by.
@@ -171,6 +189,12 @@ proof fn weighted_channel<C: Floating>(s: C, sa: C, d: C, da: C, weights: (F64, 
   prove 0.0 <= sum <= 3.0
 }
 
+// The formula's channel, unless its alpha slipped. Then white stays white, and nothing exceeds it.
+spec fn carried<C: Floating>(channel: C, alpha: C, kept_alpha: C) -> C {
+  if alpha == kept_alpha { return channel }
+  if channel == alpha or channel > kept_alpha { kept_alpha } else { channel }
+}
+
 fn operators_follow_the_formula_in_floats<C: Floating>(
   source: Premultiplied<C>,
   backdrop: Premultiplied<C>,
@@ -181,11 +205,30 @@ fn operators_follow_the_formula_in_floats<C: Floating>(
 
   spec weights = fractions(operator, source.alpha.widen(), backdrop.alpha.widen())
   spec colour = source.composite(backdrop, operator)
+  spec alpha = weighted(source.alpha, backdrop.alpha, weights)
+  spec red = weighted(source.red, backdrop.red, weights)
+  spec green = weighted(source.green, backdrop.green, weights)
+  spec blue = weighted(source.blue, backdrop.blue, weights)
 
-  claim colour.alpha == weighted(source.alpha, backdrop.alpha, weights) by { cases operator }
-  claim colour.red == weighted(source.red, backdrop.red, weights) by { cases operator }
-  claim colour.green == weighted(source.green, backdrop.green, weights) by { cases operator }
-  claim colour.blue == weighted(source.blue, backdrop.blue, weights) by { cases operator }
+  // Here the alpha is the one that `operators_keep_alphas` gives, and the formula's may differ.
+  spec may_slip = operator is :source_atop | :destination_atop
+    or (operator is :destination_over and source.alpha == C.full)
+
+  claim if not may_slip { colour.alpha == alpha } by { cases operator }
+  claim if colour.alpha == alpha or alpha != C.zero {
+    colour.red == carried(red, alpha, colour.alpha)
+      and colour.green == carried(green, alpha, colour.alpha)
+      and colour.blue == carried(blue, alpha, colour.alpha)
+  } by {
+    cases operator
+  }
+
+  // This is where the formula underflows.
+  claim if colour.alpha != alpha and alpha == C.zero {
+    colour == if operator is :source_atop { backdrop } else { source }
+  } by {
+    cases operator
+  }
 
   spec full = C.full.widen()
   prove identical(full, 1.0) and identical(full * full, 1.0)
@@ -194,4 +237,19 @@ fn operators_follow_the_formula_in_floats<C: Floating>(
   proof weighted_channel(source.red, source.alpha, backdrop.red, backdrop.alpha, weights)
   proof weighted_channel(source.green, source.alpha, backdrop.green, backdrop.alpha, weights)
   proof weighted_channel(source.blue, source.alpha, backdrop.blue, backdrop.alpha, weights)
+  proof kept_by_the_formula(source.alpha, backdrop.alpha)
+}
+
+// With a weight of 1 or 0 for each alpha, the formula gives the one that has to be kept.
+proof fn kept_by_the_formula<C: Floating>(sa: C, da: C) {
+  require C.zero <= sa <= C.full, C.zero <= da <= C.full
+
+  claim weighted(sa, da, (1.0, 0.0)) == sa and weighted(sa, da, (0.0, 1.0)) == da
+  claim if sa == C.full or da == C.full { weighted(sa, da, (1.0, 1.0)) == C.full }
+
+  times_one_is_exact(sa)
+  times_one_is_exact(da)
+  prove sa.widen() * 1.0 + da.widen() * 0.0 == sa.widen()
+  prove sa.widen() * 0.0 + da.widen() * 1.0 == da.widen()
+  prove if sa == C.full or da == C.full { sa.widen() * 1.0 + da.widen() * 1.0 >= 1.0 }
 }
