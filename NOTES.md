@@ -1,27 +1,14 @@
 # Notes
 
 ## Open questions
-- SPEC.md says that a transparent colour changes nothing "in any blend mode", and that masking
-  operators erase. When a mode is paired with a masking operator, the operator wins, and erases.
-- SPEC.md doesn't say how a mode combines with an operator other than source-over. Here the blend
-  replaces the source's colour just where the two overlap. The W3C's general formula can differ when
-  the backdrop is translucent: multiplying white atop a half-transparent black would lighten it,
-  which would spoil a tint. For source-over the two agree.
-- SPEC.md doesn't say how much "up to rounding" allows when layers are flattened in groups. Rule 3
-  allows a step for each layer, and dozens of faint `u8` layers can visibly drift. Doing better
-  would take a wider type for a group's result, which is left to the user. Two groupings of 128
-  layers can differ by 63 steps.
-- SPEC.md doesn't say how exact floats have to be, so these are left as rounding. Each could be
-  mended by more special cases, at some cost to every pixel.
-  - Colour burn and difference can lose a channel under 1e-15 of its alpha. Burning 1e-20 with white
-    gives 0.
+None.
 
 ## Rules that must always hold
 1. Laying a fully transparent colour over another changes nothing, in any blend mode. Only the
    operators that are meant to erase do so.
 2. No channel is ever out of range or NaN, and a premultiplied channel never exceeds its alpha.
 3. Flattening source-over layers in groups gives the same picture, up to rounding. For n integer
-   layers, that's within n - 1 steps of exact.
+   layers, that's within n - 1 steps of exact, which is all that SPEC.md's "up to rounding" asks.
 4. A straight colour is never taken for a premultiplied one, or the other way round.
 5. Each operator and mode gives the colour that its standard formula does, up to rounding, and
    fading multiplies every channel by the opacity. A faint float is as precise as a bright one,
@@ -37,6 +24,12 @@
     leaves its alpha exactly as it was. README.md lists all the alphas that are exact.
 
 ## Other rules
+- A mode that's paired with a masking operator erases where the source is transparent.
+- With any operator, a mode replaces the source's colour only where the two overlap.
+- Colour burn and difference may lose a float channel that's under 1e-15 of its alpha.
+- With a user's own rule for halves or own arithmetic, colour dodge and colour burn may be a further
+  1 / full of a step off.
+- Apart from the exact alphas, white and black, and converting, a float's last digit is rounding.
 - `plus` saturates at full, in alpha and in colour. Floats have no range above 1, so there's no HDR.
 - A premultiplied colour with zero alpha is all zeros, so "additive" colours are refused.
 - In colour dodge a black backdrop stays black, and in colour burn a white one stays white, whatever

@@ -43,6 +43,10 @@ those.
 `colour_dodge`, `colour_burn`, `hard_light`, `soft_light`, `difference` and `exclusion`. Unlike
 `over`, they aren't associative in general, so apply them from the bottom layer up.
 
+With any operator, a mode replaces the source's colour only where the two overlap. **On a translucent
+backdrop, this differs from the W3C's general formula,** though the two agree for `source_over`. By
+the W3C's, multiplying white atop a half-transparent black would lighten it, and here it doesn't.
+
 **Rounding:** a formula is worked out in a wider type, and rounded to a channel once, at the end.
 Integers go to the nearest step, and halves go up. Soft light also rounds on the way, so it can be
 a further 1.5 / full of a step off, which is 0.006 for `u8`.
