@@ -74,7 +74,6 @@ pub Int is Arithmetic {
   inline fn times_fraction(self, part: Int, whole: Int) -> Int {
     claim if self >= 0 and 0 <= part <= whole { 0 <= result <= self }
 
-    prove if self >= 0 and 0 <= part <= whole { 0 <= self * part <= self * whole }
     Int((i128(self) * part + whole / 2) / whole)
   }
 

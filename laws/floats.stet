@@ -148,7 +148,6 @@ proof fn faded_channel<C: Floating>(channel: C, alpha: C, opacity: C) {
   claim C.zero <= C.rounded(product) <= C.rounded(alpha.widen() * opacity.widen()) <= C.full
 
   multiplied_channel(channel, opacity)
-  multiplied_channel(alpha, opacity)
 }
 
 // What Porter and Duff multiply the source and the backdrop by.
