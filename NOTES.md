@@ -1,7 +1,9 @@
 # Notes
 
 ## Open questions
-None.
+- Should a channel that uses `F64`, and whose full widens to less than 1, be refused too? README.md
+  only promises from 1 up. It still compiles, since a full such as 0.5 works, but the smaller the
+  full, the more colours underflow, and near 1e-154 all do.
 
 ## Rules that must always hold
 1. Laying a fully transparent colour over another changes nothing, in any blend mode. Only the

@@ -43,9 +43,10 @@ those.
 `colour_dodge`, `colour_burn`, `hard_light`, `soft_light`, `difference` and `exclusion`. Unlike
 `over`, they aren't associative in general, so apply them from the bottom layer up.
 
-With any operator, a mode replaces the source's colour only where the two overlap. **On a translucent
-backdrop, this differs from the W3C's general formula,** though the two agree for `source_over`. By
-the W3C's, multiplying white atop a half-transparent black would lighten it, and here it doesn't.
+With any operator, a mode replaces the source's colour only where the two overlap. **On a
+translucent backdrop, this differs from the W3C's general formula,** though the two agree for
+`source_over`. By the W3C's, multiplying white atop a half-transparent black would lighten it, and
+here it doesn't.
 
 **Rounding:** a formula is worked out in a wider type, and rounded to a channel once, at the end.
 Integers go to the nearest step, and halves go up. Soft light also rounds on the way, so it can be
@@ -66,8 +67,8 @@ group, where the exact answer is 105. So flatten a deep stack in `u16` or a floa
 
 ## Your own channel type
 Give its zero, its full value, and the way to and from a `Wide` type that does its arithmetic. `Int`
-suits a full of up to 2^24 (16,777,216), once it's widened. Beyond that, use `F64`, which is supplied
-too, and suits one from 1 to 1e70. A channel that's above its limit doesn't compile.
+suits a full of up to 2^24 (16,777,216), once it's widened. Beyond that, use `F64`, which is
+supplied too, and suits one from 1 to 1e70. A channel that's above its limit doesn't compile.
 
 For other arithmetic, make a distinct number that is `Arithmetic`, as tests/own_channels.tests does.
 If that has a limit, give it an `objection_as_full`.
@@ -138,8 +139,8 @@ For `F32` and `F64`:
   worked out in `F64` and rounded to the channel's type, however faint the colours are.
 - The exception is where the formula misses an exact alpha, which can only be with `source_atop`,
   `destination_atop`, or `destination_over` and an opaque source. Then a channel that the formula
-  makes white, or puts above the exact alpha, is that alpha, and the others are the formula's. If the
-  formula underflows to nothing, the result is the colour whose alpha is kept.
+  makes white, or puts above the exact alpha, is that alpha, and the others are the formula's. If
+  the formula underflows to nothing, the result is the colour whose alpha is kept.
 
 To rely on there being no panic, write `claim never panics` on your own function that calls the
 package. test/importer.sh checks that this is proved for each supplied type.
@@ -163,7 +164,7 @@ package. test/importer.sh checks that this is proved for each supplied type.
   to mix them in a call, a list, a comparison or a record. Nothing can tell if you copy channels
   from one to the other by hand.
 - The exact alphas are tested in every mode, for the supplied types and five such as a user would
-  write. So is white on white staying white with them.
+  write. So is that white on white is exactly that alpha, in the modes that leave it white.
 - test/limits.sh checks that a channel above the limit of `Int` or `F64` doesn't compile.
 - Nothing is proved of your own channel type. The tests have ones with from 1 to 2^32 - 1 steps, a
   zero that isn't 0, and arithmetic of their own, and floats whose full isn't 1. Each colour's range
