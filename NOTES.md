@@ -1,9 +1,7 @@
 # Notes
 
 ## Open questions
-- Should a channel that uses `F64`, and whose full widens to less than 1, be refused too? README.md
-  only promises from 1 up. It still compiles, since a full such as 0.5 works, but the smaller the
-  full, the more colours underflow, and near 1e-154 all do.
+None.
 
 ## Rules that must always hold
 1. Laying a fully transparent colour over another changes nothing, in any blend mode. Only the
@@ -21,9 +19,20 @@
 8. Rounding never turns white or black into a grey, which a later colour burn or dodge would take to
    the other extreme. The exceptions are underflow, and a float that only just clips.
 9. Whether a channel type works never depends on the colours or the mode that it meets. One that's
-   too wide for `Int` or `F64` doesn't compile, and so has no valid colours.
+   too wide for `Int` or `F64`, or whose full widens to less than 1, doesn't compile, and so has no
+   valid colours.
 10. Laying anything over an opaque picture leaves it exactly opaque, and tinting atop a picture
     leaves its alpha exactly as it was. README.md lists all the alphas that are exact.
+11. Where a layer's opacity or mask is zero, a stack's answer is exactly what it would be without
+    that layer, whatever its mode, operator or contents.
+12. A clipped layer never changes a stack's alpha.
+13. The rules for colours hold for stacks too. In particular, an opaque picture stays exactly opaque
+    under source-over layers, and source-atop layers keep its alpha exactly.
+14. A stack is rounded to its channel type once, at the end. Until then, the work is at least as
+    accurate as 64-bit floats.
+15. In a stack with integer channels, what the formulas make exactly white or black is still that
+    for a later burn or dodge.
+16. A setting that a layer can't have is never ignored.
 
 ## Other rules
 - A mode that's paired with a masking operator erases where the source is transparent.
@@ -39,3 +48,12 @@
 - A mode has no effect with an operator that doesn't show the source where the two overlap.
 - Modes that mix the channels together (hue, saturation, colour and luminosity) are left out, since
   they assume a colour space.
+- A layer's strength is its opacity times its mask. Each premultiplied channel, and alpha, moves that
+  fraction of the way from the picture without the layer to the picture with it at full strength.
+- An isolated group is flattened on a transparent backdrop, and is then a colour. A pass-through
+  group's layers act on what's beneath it.
+- Clipped layers are laid on their carrier's colour in order, by source-atop, before the carrier's
+  own mode, operator and strength apply.
+- In a stack with integer channels, colour burn may spare what's within a thousandth of a step of
+  white, and colour dodge what's that near black.
+- A stack may have 10,000 layers, and groups that are nested 1,000 deep.
