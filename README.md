@@ -68,7 +68,8 @@ group, where the exact answer is 105. So flatten a deep stack in `u16` or a floa
 ## Your own channel type
 Give its zero, its full value, and the way to and from a `Wide` type that does its arithmetic. `Int`
 suits a full of up to 2^24 (16,777,216), once it's widened. Beyond that, use `F64`, which is
-supplied too, and suits one from 1 to 1e70. A channel that's above its limit doesn't compile.
+supplied too, and suits one from 1 to 1e70. A channel that's above its limit doesn't compile, and
+nor does one whose full widens to less than 1, in any arithmetic.
 
 For other arithmetic, make a distinct number that is `Arithmetic`, as tests/own_channels.tests does.
 If that has a limit, give it an `objection_as_full`.
@@ -165,7 +166,8 @@ package. test/importer.sh checks that this is proved for each supplied type.
   from one to the other by hand.
 - The exact alphas are tested in every mode, for the supplied types and five such as a user would
   write. So is that white on white is exactly that alpha, in the modes that leave it white.
-- test/limits.sh checks that a channel above the limit of `Int` or `F64` doesn't compile.
+- test/limits.sh checks that a channel above the limit of `Int` or `F64` doesn't compile, nor one
+  whose full widens to less than 1.
 - Nothing is proved of your own channel type. The tests have ones with from 1 to 2^32 - 1 steps, a
   zero that isn't 0, and arithmetic of their own, and floats whose full isn't 1. Each colour's range
   is checked as it's made, so a faulty type can panic or give a wrong colour, but never an

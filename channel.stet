@@ -12,9 +12,9 @@ pub trait Channel: Plain + Ordered {
   const zero: Self
   const full: Self
 
-  // Leave this out of your own type. Working it out stops the build if `full` is too large for
-  // `Wide`, so that a type can't work for some colours and modes, and fail for others.
-  const fits_wide: Bool = refuse_if_any(Self.full.widen().objection_as_full())
+  // Leave this out of your own type. Working it out stops the build if `full` is too small, or too
+  // large for `Wide`, so that a type can't work for some colours and modes, and fail for others.
+  const fits_wide: Bool = refuse_if_any(objection_to(Self.full.widen()))
 
   // How far this is above `zero`, in any unit that makes `full` from 1 to 2^24 in Int, or from 1 to
   // 1e70 in F64.
@@ -55,6 +55,15 @@ pub trait Arithmetic: Number {
 
   // Why a channel's `full.widen()` can't be this large, or none if it can. The compiler shows this.
   objection_as_full(self) -> Text? uses nothing { none }
+}
+
+// The least full is the same in any arithmetic. Below it, products of channels shrink to nothing.
+fn objection_to<Wide: Arithmetic>(full: Wide) -> Text? {
+  if F64(full) < 1.0 {
+    return "A channel's full is 1 at least. Have its widen use a smaller unit."
+  }
+
+  full.objection_as_full()
 }
 
 // A constant's panic would stop the build too, but a package's users aren't shown its message.

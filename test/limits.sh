@@ -1,6 +1,6 @@
 #!/bin/sh
-# Checks that a channel which is too wide for its arithmetic doesn't compile, whatever the program
-# does with it, and that one which is just at the limit runs in every mode.
+# Checks that a channel which is too wide for its arithmetic, or too narrow, doesn't compile,
+# whatever the program does with it, and that one which is just at the limit runs in every mode.
 #
 # The program adds the package as a user's would, since the compiler then shows less of its errors.
 set -eu
@@ -129,3 +129,32 @@ soft_light='level = Own(F64(Own.full) * 0.75)
 
 refused "$(float 1e70)" "$(float 1e100)" "$soft_light" '1e70'
 refused "$(float 1e70)" "$(float 1.1e70)" "$lay_nothing" '1e70'
+
+# No arithmetic takes a full below 1, even one with a limit of its own. The argument is the full.
+own_arithmetic() {
+  cat <<END
+type Own = distinct F64
+type Real = distinct F64
+
+Real is composite.Arithmetic {
+  fn times(self, other: Real) -> Real { self * F64(other) }
+  fn times_fraction(self, part: Real, whole: Real) -> Real { self * (part / whole) }
+  fn geometric_mean(self, other: Real) -> Real { Real(F64(@times(other)).sqrt()) }
+  fn objection_as_full(self) -> Text? { if self <= 1e6 { none } else { "That's too large." } }
+}
+
+Own is composite.Channel {
+  Wide = Real
+  zero = 0.0
+  full = $1
+  fn widen(self) -> Real { Real(F64(self)) }
+  fn nearest(numerator: Real, denominator: Real) -> Own { Own(numerator / denominator) }
+}
+END
+}
+
+too_small='1 at least'
+
+refused "$(float 1.0)" "$(float 0.5)" "$lay_nothing" "$too_small"
+refused "$(integer 1)" "$(integer 0)" "$lay_nothing" "$too_small"
+refused "$(own_arithmetic 1.0)" "$(own_arithmetic 0.999)" "$lay_nothing" "$too_small"
