@@ -60,11 +60,11 @@ pub inline fn Premultiplied.blend(
   weights = operator.weights(@alpha, backdrop.alpha)
   rest = Weights<C> { ..weights, source: weights.source - backdrop.alpha.widen() }
   red = rest.sum(@red, backdrop.red)
-    + mode.overlap(Layer(@red, @alpha), Layer(backdrop.red, backdrop.alpha))
+    + mode.overlap(Tone(@red, @alpha), Tone(backdrop.red, backdrop.alpha))
   green = rest.sum(@green, backdrop.green)
-    + mode.overlap(Layer(@green, @alpha), Layer(backdrop.green, backdrop.alpha))
+    + mode.overlap(Tone(@green, @alpha), Tone(backdrop.green, backdrop.alpha))
   blue = rest.sum(@blue, backdrop.blue)
-    + mode.overlap(Layer(@blue, @alpha), Layer(backdrop.blue, backdrop.alpha))
+    + mode.overlap(Tone(@blue, @alpha), Tone(backdrop.blue, backdrop.alpha))
 
   // These two are the same, but for a float's rounding. White has to come out as exactly the alpha,
   // or a colour burn that's laid on it later could turn it black.

@@ -19,24 +19,24 @@ pub type Mode =
   | exclusion
 
 // One premultiplied channel of a colour that isn't transparent, with that colour's alpha.
-internal type Layer<C: Channel> { value: C.Wide, alpha: C.Wide }
+internal type Tone<C: Channel> { value: C.Wide, alpha: C.Wide }
   claim 0 <= @value <= @alpha <= C.full.widen() and @alpha > 0
 
-internal inline fn Layer.new(value: C, alpha: C) -> Layer<C> {
+internal inline fn Tone.new(value: C, alpha: C) -> Tone<C> {
   proved require C.zero <= value <= alpha <= C.full, alpha != C.zero
 
-  Layer { value: value.widen(), alpha: alpha.widen() }
+  Tone { value: value.widen(), alpha: alpha.widen() }
 }
 
 // How far the channel is from the brightest that its alpha allows.
-inline fn Layer.headroom(self) -> C.Wide { @alpha - @value }
+inline fn Tone.headroom(self) -> C.Wide { @alpha - @value }
 
 // Returns the blended channel times both alphas.
 //
 // The standard gives its formulas for straight colour. These are multiplied through by the alphas,
 // so that no colour has to be made straight, and arranged so that a float can't round to below
 // zero. White is always the plain product of the alphas, which is how `blend` knows it.
-internal inline fn Mode.overlap<C: Channel>(self, source: Layer<C>, backdrop: Layer<C>) -> C.Wide {
+internal inline fn Mode.overlap<C: Channel>(self, source: Tone<C>, backdrop: Tone<C>) -> C.Wide {
   claim never panics
   claim is_safe_to_sum<C>(result)
 
@@ -64,7 +64,7 @@ internal inline fn Mode.overlap<C: Channel>(self, source: Layer<C>, backdrop: La
 }
 
 // In straight colour, this is base / (1 - light), up to 1. Black stays black under any light.
-inline fn colour_dodge<C: Channel>(light: Layer<C>, base: Layer<C>) -> C.Wide {
+inline fn colour_dodge<C: Channel>(light: Tone<C>, base: Tone<C>) -> C.Wide {
   claim never panics
   claim is_safe_to_sum<C>(result)
 
@@ -75,7 +75,7 @@ inline fn colour_dodge<C: Channel>(light: Layer<C>, base: Layer<C>) -> C.Wide {
 }
 
 // In straight colour, this is 1 - (1 - base) / light, down to 0. White stays white under any light.
-inline fn colour_burn<C: Channel>(light: Layer<C>, base: Layer<C>) -> C.Wide {
+inline fn colour_burn<C: Channel>(light: Tone<C>, base: Tone<C>) -> C.Wide {
   claim never panics
   claim is_safe_to_sum<C>(result)
 
@@ -87,7 +87,7 @@ inline fn colour_burn<C: Channel>(light: Layer<C>, base: Layer<C>) -> C.Wide {
 }
 
 // Multiplies if the light is in the darker half of its range, and screens if it's in the brighter.
-inline fn hard_light<C: Channel>(light: Layer<C>, base: Layer<C>) -> C.Wide {
+inline fn hard_light<C: Channel>(light: Tone<C>, base: Tone<C>) -> C.Wide {
   claim never panics
   claim is_safe_to_sum<C>(result)
 
@@ -97,7 +97,7 @@ inline fn hard_light<C: Channel>(light: Layer<C>, base: Layer<C>) -> C.Wide {
 }
 
 // A dark light moves the base toward its square, and a bright one toward its square root.
-inline fn soft_light<C: Channel>(light: Layer<C>, base: Layer<C>) -> C.Wide {
+inline fn soft_light<C: Channel>(light: Tone<C>, base: Tone<C>) -> C.Wide {
   claim never panics
   claim is_safe_to_sum<C>(result)
 

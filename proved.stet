@@ -1,7 +1,7 @@
 // A generic function's claims are only proved for the types that it's used with. So this file uses
 // every function with each supplied channel type. The package's users can't import it.
 import ./composite {
-  Arithmetic, Channel, Layer, Mode, Operator, Premultiplied, Straight, rounded_quotient,
+  Arithmetic, Channel, Mode, Operator, Premultiplied, Straight, Tone, rounded_quotient,
 }
 
 part laws/alphas, laws/floats, laws/modes, laws/soft_light, laws/stacks

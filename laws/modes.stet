@@ -115,7 +115,7 @@ fn modes_round_to_nearest<C: Channel of Int>(
   spec bottom = channel_of(backdrop, component)
   proof overlap_is_ready_to_round(mode, top, source.alpha, bottom, backdrop.alpha)
   proof blend_rounds_the_sum(source, backdrop, mode, operator, component)
-  spec overlap = mode.overlap(Layer(top, source.alpha), Layer(bottom, backdrop.alpha))
+  spec overlap = mode.overlap(Tone(top, source.alpha), Tone(bottom, backdrop.alpha))
   proof rounding_twice_is_rounding_once(rest, overlap, exact_overlap(mode, s, sa, d, da), full)
 }
 
@@ -134,7 +134,7 @@ proof fn overlap_is_ready_to_round<C: Channel of Int>(mode: Mode, s: C, sa: C, d
   require mode is not :soft_light
   require C.zero <= s <= sa <= C.full, sa != C.zero, C.zero <= d <= da <= C.full, da != C.zero
 
-  spec overlap = mode.overlap(Layer(s, sa), Layer(d, da))
+  spec overlap = mode.overlap(Tone(s, sa), Tone(d, da))
   spec exact = exact_overlap(mode, s.widen(), sa.widen(), d.widen(), da.widen())
 
   claim is_ready_to_round(overlap, exact, C.full.widen())
@@ -174,8 +174,8 @@ proof fn blend_rounds_the_sum<C: Channel of Int>(
   spec rest =
     unblended(operator, level(source, component), sa, level(backdrop, component), da, full)
   spec overlap = mode.overlap(
-    Layer(channel_of(source, component), source.alpha),
-    Layer(channel_of(backdrop, component), backdrop.alpha),
+    Tone(channel_of(source, component), source.alpha),
+    Tone(channel_of(backdrop, component), backdrop.alpha),
   )
 
   claim if shows_overlap(source, backdrop, operator) and overlap <= sa * da {

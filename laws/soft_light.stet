@@ -51,7 +51,7 @@ fn soft_light_rounds_nearly_to_nearest<C: Channel of Int>(
   if source.alpha == C.zero or backdrop.alpha == C.zero or component is :alpha { return }
   spec top = channel_of(source, component)
   spec bottom = channel_of(backdrop, component)
-  spec overlap = Mode.soft_light.overlap(Layer(top, source.alpha), Layer(bottom, backdrop.alpha))
+  spec overlap = Mode.soft_light.overlap(Tone(top, source.alpha), Tone(bottom, backdrop.alpha))
   proof soft_light_overlap_is_near(top, source.alpha, bottom, backdrop.alpha, root)
   proof blend_rounds_the_sum(source, backdrop, :soft_light, operator, component)
   prove rest >= 0
@@ -81,7 +81,7 @@ proof fn soft_light_overlap_is_near<C: Channel of Int>(
   spec sa = top_alpha.widen()
   spec d = bottom.widen()
   spec da = bottom_alpha.widen()
-  spec overlap = Mode.soft_light.overlap(Layer(top, top_alpha), Layer(bottom, bottom_alpha))
+  spec overlap = Mode.soft_light.overlap(Tone(top, top_alpha), Tone(bottom, bottom_alpha))
   spec strength = 2 * s - sa
 
   claim if is_rounded_root(root, strength * d * (strength * da)) {
