@@ -53,6 +53,10 @@ pub trait Arithmetic: Number {
   // The square root of self * other. This one may be rounded either way.
   geometric_mean(self, other: Self) -> Self uses nothing
 
+  // A numerator and a denominator that every channel's `nearest` rounds as it would this float,
+  // which is from 0 to its `full.widen()`. Without them, flattening searches for the channel.
+  quotient_to_round(_value: F64) -> (Self, Self)? uses nothing { none }
+
   // Why a channel's `full.widen()` can't be this large, or none if it can. The compiler shows this.
   objection_as_full(self) -> Text? uses nothing { none }
 }
@@ -111,6 +115,13 @@ pub Int is Arithmetic {
     Int((F64(self) * F64(other)).sqrt() + 0.5)
   }
 
+  // Halfway between two channels is a multiple of a half. So those are kept, and anything between
+  // two of them becomes the quarter that's there.
+  inline fn quotient_to_round(value: F64) -> (Int, Int)? {
+    halves = value + value
+    (Int(halves.floor()) + Int(halves.ceil()), 4)
+  }
+
   // Not far beyond this, `geometric_mean` would be more than one off.
   fn objection_as_full(self) -> Text? {
     if self <= 1 << 24 { return none }
@@ -137,6 +148,8 @@ pub F64 is Arithmetic {
     if product >= F64.smallest_normal() { product.sqrt() } else { @sqrt() * other.sqrt() }
   }
 
+  inline fn quotient_to_round(value: F64) -> (F64, F64)? { (value, 1.0) }
+
   // Soft light multiplies four channels together.
   fn objection_as_full(self) -> Text? {
     if self <= 1e70 { return none }
@@ -151,6 +164,29 @@ pub inline fn rounded_quotient(numerator: Int, denominator: Int) -> Int {
   require numerator >= 0, denominator > 0
 
   (numerator + denominator / 2) / denominator
+}
+
+// The channel whose `widen()` is nearest to a float.
+inline fn nearest_to_float<C: Channel>(value: F64) -> C {
+  if value <= 0.0 { return C.zero }
+  if value >= F64(C.full.widen()) { return C.full }
+  (numerator, denominator) = C.Wide.quotient_to_round(value) else return search_for<C>(value)
+  C.nearest(numerator, denominator)
+}
+
+// Generic code can't turn a float into a `Wide`, but it can halve the gap between two channels.
+fn search_for<C: Channel>(value: F64) -> C {
+  full = C.full.widen()
+  var below = C.zero, above = C.full
+  loop {
+    middle = C.nearest((below.widen() + above.widen()).times(full), full + full)
+    if not (below < middle < above) {
+      (under, over) = (value - F64(below.widen()), F64(above.widen()) - value)
+      return if under < over { below } else if over < under { above } else { middle }
+    }
+
+    if F64(middle.widen()) <= value { below = middle } else { above = middle }
+  }
 }
 
 pub u8 is Channel {
