@@ -3,8 +3,9 @@
 pub module
 
 import type_parts { Refused }
+import ./precise { Precise }
 
-part channel, colour, operators, modes
+part channel, colour, operators, modes, layers, picture
 
 // Lays this colour over the backdrop, as ordinary layers are.
 pub fn Premultiplied.over(self, backdrop: Premultiplied<C>) -> Premultiplied<C> {
@@ -93,7 +94,8 @@ inline fn Premultiplied.with_alpha_restored(
   full = C.full.widen()
   if full.times(full) == full and operator is :source_over { return self }
 
-  giver = operator.alpha_giver(source, backdrop) else return self
+  giver = operator.alpha_giver(source, backdrop, source.alpha == C.full, backdrop.alpha == C.full)
+    else return self
   if @alpha == giver.alpha { return self }
 
   // If it all underflowed, there's no telling white from black here, but there is in the giver.

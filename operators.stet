@@ -52,18 +52,20 @@ inline fn Share.weight<C: Channel>(self, other_alpha: C) -> C.Wide {
 }
 
 // The colour whose alpha is also the result's, if the formula comes down to that.
-inline fn Operator.alpha_giver<C: Channel>(
+inline fn Operator.alpha_giver<Colour: Plain>(
   self,
-  source: Premultiplied<C>,
-  backdrop: Premultiplied<C>,
-) -> Premultiplied<C>? {
+  source: Colour,
+  backdrop: Colour,
+  source_is_opaque: Bool,
+  backdrop_is_opaque: Bool,
+) -> Colour? {
   match self {
     :source | :destination_atop => source
     :destination | :source_atop => backdrop
-    :source_in if backdrop.alpha == C.full => source
-    :destination_in if source.alpha == C.full => backdrop
-    :source_over | :destination_over | :plus if source.alpha == C.full => source
-    :source_over | :destination_over | :plus if backdrop.alpha == C.full => backdrop
+    :source_in if backdrop_is_opaque => source
+    :destination_in if source_is_opaque => backdrop
+    :source_over | :destination_over | :plus if source_is_opaque => source
+    :source_over | :destination_over | :plus if backdrop_is_opaque => backdrop
     else => none
   }
 }

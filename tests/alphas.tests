@@ -3,10 +3,10 @@ import composite { Channel, Mode, Operator, Premultiplied, rounded_quotient }
 import random { Rng }
 
 // A user's float, whose full is n.
-data UpTo<n> { value: F64 }
+pub data UpTo<n> { value: F64 }
 UpTo is Ordered
 
-UpTo<n> is Channel {
+pub UpTo<n> is Channel {
   Wide = F64
   zero = UpTo<n> { value: 0.0 }
   full = UpTo<n> { value: F64(n) }
@@ -59,9 +59,9 @@ test "fading by full changes nothing, in a channel whose full is 100" {
 }
 
 // A float from 0 to 255 that widens to a full of 1, so that even widening it and back rounds.
-type Normalised = distinct F64
+pub type Normalised = distinct F64
 
-Normalised is Channel {
+pub Normalised is Channel {
   Wide = F64
   zero = 0.0
   full = 255.0

@@ -59,6 +59,14 @@ pub fn Fraction.sqrt(self) -> Fraction {
   }
 }
 
+// In its lowest terms. Without this, a long chain of sums grows too large to work out.
+pub fn Fraction.reduced(self) -> Fraction {
+  common = @numerator.magnitude.gcd(@denominator.magnitude).to_integer()
+  top = @numerator.div_rem_floor(common) else panic("the denominator is positive")
+  bottom = @denominator.div_rem_floor(common) else panic("the denominator is positive")
+  Fraction { numerator: top.quotient, denominator: bottom.quotient }
+}
+
 // One minus this.
 pub fn Fraction.complement(self) -> Fraction { ratio(1).minus(self) }
 

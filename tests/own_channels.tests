@@ -20,10 +20,10 @@ Fixed is Channel {
 }
 
 // Broadcast video, whose zero isn't 0. It's a record, and has no operators of its own.
-data Video { level: u8 }
+pub data Video { level: u8 }
 Video is Ordered
 
-Video is Channel {
+pub Video is Channel {
   Wide = Int
   zero = Video { level: 16 }
   full = Video { level: 235 }
@@ -34,10 +34,10 @@ Video is Channel {
 }
 
 // A 32-bit channel, which brings its own arithmetic because its products don't fit in an Int.
-type Deep = distinct u32
-type Huge = distinct i128
+pub type Deep = distinct u32
+pub type Huge = distinct i128
 
-Huge is Arithmetic {
+pub Huge is Arithmetic {
   fn times(self, other: Huge) -> Huge { self * i128(other) }
 
   fn times_fraction(self, part: Huge, whole: Huge) -> Huge {
@@ -49,7 +49,7 @@ Huge is Arithmetic {
   }
 }
 
-Deep is Channel {
+pub Deep is Channel {
   Wide = Huge
   zero = 0
   full = 0xffff_ffff
@@ -73,9 +73,9 @@ Percent is Channel {
 }
 
 // A wide integer channel that uses F64's arithmetic.
-type TwentyFourBit = distinct u32
+pub type TwentyFourBit = distinct u32
 
-TwentyFourBit is Channel {
+pub TwentyFourBit is Channel {
   Wide = F64
   zero = 0
   full = 0xff_ffff

@@ -5,10 +5,10 @@ import ./exact { layers }
 import ./fraction { Fraction, ratio }
 
 // A channel whose full is n.
-data Steps<n> { count: Int }
+pub data Steps<n> { count: Int }
 Steps is Ordered
 
-Steps<n> is Channel {
+pub Steps<n> is Channel {
   Wide = Int
   zero = Steps<n> { count: 0 }
   full = Steps<n> { count: n }

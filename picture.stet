@@ -1,0 +1,128 @@
+// A pixel of a stack that's being flattened, before it's rounded to a channel type.
+
+part of composite
+
+import arrays
+
+// The colour is straight, so that white and black stay exact whatever happens to the alpha.
+type Picture<C: Channel> { levels: Levels, alpha: Alpha<C> }
+
+// Red, green and blue, in the unit of `widen`. So an integer channel's steps are whole numbers.
+type Levels = [Precise; 3]
+
+// An alpha stays a channel for as long as nothing moves it, and so comes out exactly as it went in.
+type Alpha<C: Channel> = exact(C) | unrounded(Precise)
+
+inline fn level_of<C: Channel>(channel: C) -> Precise { Precise(F64(channel.widen())) }
+
+// part / whole, from 0 to 1.
+inline fn fraction_of<C: Channel>(part: C, whole: C = C.full) -> Precise {
+  if part == whole { return precise.one }
+
+  // The whole may have widened to nothing too.
+  level = level_of(part)
+  if level == precise.zero { level } else { level.divided_by(level_of(whole)) }
+}
+
+inline fn Alpha.covering(area: Precise) -> Alpha<C> {
+  if precise.one.excess_over(area) == precise.zero { :exact(C.full) } else { :unrounded(area) }
+}
+
+// How much of the pixel is covered, from 0 to 1.
+inline fn Alpha.area(self) -> Precise {
+  match self {
+    :exact(alpha) => fraction_of(alpha)
+    :unrounded(area) => area
+  }
+}
+
+inline fn Alpha.is_opaque(self) -> Bool { self is :exact(alpha) and alpha == C.full }
+
+fn Alpha.rounded(self) -> C {
+  match self {
+    :exact(alpha) => alpha
+    :unrounded(area) => nearest_to_float<C>(area.times(level_of(C.full)).high)
+  }
+}
+
+inline fn Straight.picture(self) -> Picture<C> {
+  Picture { levels: [level_of(@red), level_of(@green), level_of(@blue)], alpha: :exact(@alpha) }
+}
+
+inline fn Premultiplied.picture(self) -> Picture<C> {
+  levels = arrays.map([@red, @green, @blue], channel => {
+    if @alpha == C.full { return level_of(channel) }
+    fraction_of(channel, @alpha).times(level_of(C.full))
+  })
+
+  Picture { levels, alpha: :exact(@alpha) }
+}
+
+fn Picture.premultiplied(self) -> Premultiplied<C> {
+  (alpha, area) = (@alpha.rounded(), @alpha.area())
+  [red, green, blue] = arrays.map(@levels, level => {
+    if level.high >= level_of(C.full).high { return alpha }
+    min(nearest_to_float<C>(level.times(area).high), alpha)
+  })
+
+  Premultiplied { red, green, blue, alpha }
+}
+
+fn Picture.straight(self) -> Straight<C> {
+  alpha = @alpha.rounded()
+  if alpha == C.zero { return Premultiplied<C>.transparent().straight() }
+  [red, green, blue] = arrays.map(@levels, level => nearest_to_float<C>(level.high))
+  Straight { red, green, blue, alpha }
+}
+
+// Some of a pixel's area, and its average colour.
+data Patch { levels: Levels, area: Precise }
+
+inline fn Patch.add(edit self, other: Patch) {
+  if other.area == precise.zero { return }
+  (larger, smaller) = if other.area < @area { (self, other) } else { (other, self) }
+  area = @area.plus(other.area)
+  share = smaller.area.divided_by(area)
+  for i in 0..3 {
+    @levels[i] = larger.levels[i].toward(smaller.levels[i], share)
+  }
+
+  @area = area
+}
+
+// Does what `Premultiplied.blend` does, by adding up the parts of the pixel that the operator
+// keeps.
+fn Picture.blend(self, backdrop: Picture<C>, operator: Operator) -> Picture<C> {
+  (top, bottom) = (@alpha.area(), backdrop.alpha.area())
+  if top == precise.zero and not operator.is_masking() { return backdrop }
+
+  var kept = Patch { levels: backdrop.levels, area: operator.backdrop_share.area(bottom, top) }
+  if operator.source_share is :outside | :whole {
+    kept.add(Patch { levels: @levels, area: Share.outside.area(top, bottom) })
+  }
+
+  if operator.source_share is :inside | :whole {
+    kept.add(Patch { levels: @levels, area: Share.inside.area(top, bottom) })
+  }
+
+  // Only `:plus` covers the pixel more than once. Its light is then packed into the one pixel.
+  if operator is :plus and kept.area > precise.one {
+    for edit level in kept.levels { level = min(level.times(kept.area), level_of(C.full)) }
+  }
+
+  giver = operator.alpha_giver(self, backdrop, @alpha.is_opaque(), backdrop.alpha.is_opaque())
+    else return Picture { levels: kept.levels, alpha: Alpha<C>.covering(kept.area) }
+
+  // If every part underflowed, the giver's is the only colour that's left.
+  if kept.area == precise.zero { giver } else { Picture { ..giver, levels: kept.levels } }
+}
+
+// The area of this share of a colour, given that colour's own and the other's.
+inline fn Share.area(self, own: Precise, other: Precise) -> Precise {
+  match self {
+    :nothing => precise.zero
+    :inside => own.times(other)
+    :outside => own.times(precise.one.excess_over(other))
+    :whole => own
+  }
+}

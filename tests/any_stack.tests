@@ -1,0 +1,108 @@
+// Draws stacks of layers, in any channel type.
+import composite { Channel, Layer, Operator, Paint, Premultiplied, Straight }
+import random { Rng }
+import ./alphas { Normalised, UpTo }
+import ./own_channels { Deep, TwentyFourBit, Video }
+import ./rounding { Steps }
+
+pub trait Drawn: Channel {
+  // How many steps there are from zero to full, or none for a float.
+  const steps: Int?
+
+  // Takes an integer's step, or a float's fraction of full.
+  at(position: F64) -> Self uses nothing
+}
+
+pub u8 is Drawn {
+  steps = 255
+  fn at(position: F64) -> u8 { u8(position) }
+}
+
+pub u16 is Drawn {
+  steps = 65_535
+  fn at(position: F64) -> u16 { u16(position) }
+}
+
+pub F32 is Drawn {
+  steps = none
+  fn at(position: F64) -> F32 { F32(position) }
+}
+
+pub F64 is Drawn {
+  steps = none
+  fn at(position: F64) -> F64 { position }
+}
+
+pub Steps<n> is Drawn {
+  steps = n
+  fn at(position: F64) -> Steps<n> { Steps<n> { count: Int(position) } }
+}
+
+pub Video is Drawn {
+  steps = 219
+  fn at(position: F64) -> Video { Video { level: 16 + u8(position) } }
+}
+
+pub TwentyFourBit is Drawn {
+  steps = 0xff_ffff
+  fn at(position: F64) -> TwentyFourBit { TwentyFourBit(u32(position)) }
+}
+
+pub Deep is Drawn {
+  steps = 0xffff_ffff
+  fn at(position: F64) -> Deep { Deep(u32(position)) }
+}
+
+pub UpTo<n> is Drawn {
+  steps = none
+  fn at(position: F64) -> UpTo<n> { UpTo<n> { value: position * F64(n) } }
+}
+
+pub Normalised is Drawn {
+  steps = none
+  fn at(position: F64) -> Normalised { Normalised(position * 255.0) }
+}
+
+// It's often at an end, or next to one.
+pub fn any_channel<C: Drawn>(edit rng: Rng) -> C {
+  if rng.below(3) == 0 { return [C.zero, C.full, C.full][rng.below(3)] }
+  steps = C.steps else {
+    slight = rng.float().ldexp(-rng.below(20))
+    return C.at([slight, 1.0 - slight, rng.float().powi(3)][rng.below(3)])
+  }
+
+  C.at(F64([1, steps - 1, steps / 3, rng.below(steps), rng.below(steps)][rng.below(5)]))
+}
+
+pub fn any_straight<C: Drawn>(edit rng: Rng) -> Straight<C> {
+  Straight {
+    red: any_channel<C>(edit rng),
+    green: any_channel<C>(edit rng),
+    blue: any_channel<C>(edit rng),
+    alpha: any_channel<C>(edit rng),
+  }
+}
+
+pub fn any_colour<C: Drawn>(edit rng: Rng) -> Premultiplied<C> {
+  any_straight<C>(edit rng).premultiplied()
+}
+
+pub fn any_paint<C: Drawn>(edit rng: Rng) -> Paint<C> {
+  match rng.below(2) {
+    0 => :straight(any_straight<C>(edit rng))
+    else => :premultiplied(any_colour<C>(edit rng))
+  }
+}
+
+// Too many of the others would erase most of the stack.
+pub fn any_operator(edit rng: Rng) -> Operator {
+  if rng.below(2) == 0 { :source_over } else { Operator.all[rng.below(Operator.all.size)] }
+}
+
+pub fn any_layer<C: Drawn>(edit rng: Rng) -> Layer<C> {
+  Layer(any_paint<C>(edit rng), operator: any_operator(edit rng))
+}
+
+pub fn any_layers<C: Drawn>(edit rng: Rng) -> List<Layer<C>> {
+  List.filled_by(rng.below(5), _ => any_layer<C>(edit rng))
+}

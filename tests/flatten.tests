@@ -1,0 +1,57 @@
+// Any stack, judged by exact fractions.
+import composite { Premultiplied, flatten, flatten_straight }
+import random { Rng }
+import ./alphas { UpTo }
+import ./any_stack { Drawn, any_colour, any_layers }
+import ./exact { level }
+import ./fraction { Fraction, ratio }
+import ./own_channels { Deep, TwentyFourBit, Video }
+import ./rounding { Steps }
+import ./stack_model
+
+// `precision` is the part of itself that a float may be off by.
+fn expect_rounded_once<C: Drawn>(actual: C, wanted: Fraction, precision: F64) {
+  error = level(actual).minus(wanted).abs().float()
+  if C.steps is some(steps) {
+    expect error * F64(steps) <= 0.500_001
+  } else {
+    expect error <= wanted.float() * precision + 1e-44
+  }
+}
+
+fn expect_as_modelled<C: Drawn>(edit rng: Rng, precision: F64 = 0.0) {
+  (layers, backdrop) = (any_layers<C>(edit rng), any_colour<C>(edit rng))
+  wanted = stack_model.flattened(layers, backdrop)
+  (colour, paint) = (flatten(layers, backdrop), flatten_straight(layers, backdrop))
+  expect_rounded_once(colour.alpha, wanted[0].alpha, precision)
+  expect paint.alpha == colour.alpha
+
+  for i, channel in [colour.red, colour.green, colour.blue] {
+    expect_rounded_once(channel, wanted[i].value, precision)
+    if wanted[i].value.is_zero() { expect channel == C.zero }
+    if wanted[i].alpha.is_at_most(wanted[i].value) { expect channel == colour.alpha }
+  }
+
+  for i, channel in [paint.red, paint.green, paint.blue] {
+    straight = if paint.alpha == C.zero { ratio(0) } else { wanted[i].straight() }
+    expect_rounded_once(channel, straight, precision)
+  }
+}
+
+test "a stack of a supplied channel is its exact answer, rounded once" (seed: u64) {
+  var rng = random.new(seed)
+  expect_as_modelled<u8>(edit rng)
+  expect_as_modelled<u16>(edit rng)
+  expect_as_modelled<F32>(edit rng, 6e-8)
+  expect_as_modelled<F64>(edit rng, 2.3e-16)
+}
+
+test "a stack of a user's channel is its exact answer, rounded once" (seed: u64) {
+  var rng = random.new(seed)
+  expect_as_modelled<Steps<4>>(edit rng)
+  expect_as_modelled<Steps<16_777_216>>(edit rng)
+  expect_as_modelled<Video>(edit rng)
+  expect_as_modelled<TwentyFourBit>(edit rng)
+  expect_as_modelled<Deep>(edit rng)
+  expect_as_modelled<UpTo<100>>(edit rng, 2.3e-16)
+}
