@@ -5,10 +5,17 @@ part of composite
 // What a layer shows.
 pub type Paint<C: Channel> = straight(Straight<C>) | premultiplied(Premultiplied<C>)
 
-pub data Layer<C: Channel> { paint: Paint<C>, operator: Operator }
+// Its strength is its opacity times its mask's coverage. Either one out of range panics.
+pub data Layer<C: Channel> { paint: Paint<C>, opacity: C, mask: C, operator: Operator }
+  where C.zero <= opacity <= C.full and C.zero <= mask <= C.full
 
-pub fn Layer.new(take paint: Paint<C>, operator: Operator = :source_over) -> Layer<C> {
-  Layer { paint, operator }
+pub fn Layer.new(
+  take paint: Paint<C>,
+  opacity: C = C.full,
+  mask: C = C.full,
+  operator: Operator = :source_over,
+) -> Layer<C> {
+  Layer { paint, opacity, mask, operator }
 }
 
 // Lays the layers on the backdrop, bottom first, and rounds once, at the end.
@@ -29,11 +36,13 @@ pub fn flatten_straight<C: Channel>(layers: [Layer<C>], backdrop: Premultiplied<
 
 fn Picture.under_all(self, layers: [Layer<C>]) -> Picture<C> {
   var picture = self
-  for layer in layers {
-    picture = layer.paint.picture().blend(picture, layer.operator)
-  }
-
+  for layer in layers { picture = picture.under(layer) }
   picture
+}
+
+fn Picture.under(self, layer: Layer<C>) -> Picture<C> {
+  if layer.opacity == C.zero or layer.mask == C.zero { return self }
+  @toward(layer.paint.picture().blend(self, layer.operator), layer.opacity, layer.mask)
 }
 
 fn Paint.picture(self) -> Picture<C> {

@@ -126,3 +126,14 @@ inline fn Share.area(self, own: Precise, other: Precise) -> Precise {
     :whole => own
   }
 }
+
+// Moves from this picture, which is without a layer, toward the one that has it, by its strength.
+fn Picture.toward(self, target: Picture<C>, opacity: C, mask: C) -> Picture<C> {
+  if opacity == C.full and mask == C.full { return target }
+
+  strength = fraction_of(opacity).times(fraction_of(mask))
+  var mixed = Patch { levels: @levels, area: Share.outside.area(@alpha.area(), strength) }
+  mixed.add(Patch { levels: target.levels, area: Share.inside.area(target.alpha.area(), strength) })
+  alpha = if @alpha == target.alpha { @alpha } else { Alpha<C>.covering(mixed.area) }
+  Picture { levels: mixed.levels, alpha }
+}

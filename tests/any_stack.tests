@@ -99,8 +99,14 @@ pub fn any_operator(edit rng: Rng) -> Operator {
   if rng.below(2) == 0 { :source_over } else { Operator.all[rng.below(Operator.all.size)] }
 }
 
+// An opacity or a mask.
+fn any_strength<C: Drawn>(edit rng: Rng) -> C {
+  if rng.below(2) == 0 { C.full } else { any_channel<C>(edit rng) }
+}
+
 pub fn any_layer<C: Drawn>(edit rng: Rng) -> Layer<C> {
-  Layer(any_paint<C>(edit rng), operator: any_operator(edit rng))
+  (opacity, mask) = (any_strength<C>(edit rng), any_strength<C>(edit rng))
+  Layer(any_paint<C>(edit rng), opacity, mask, operator: any_operator(edit rng))
 }
 
 pub fn any_layers<C: Drawn>(edit rng: Rng) -> List<Layer<C>> {
