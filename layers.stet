@@ -6,16 +6,17 @@ part of composite
 pub type Paint<C: Channel> = straight(Straight<C>) | premultiplied(Premultiplied<C>)
 
 // Its strength is its opacity times its mask's coverage. Either one out of range panics.
-pub data Layer<C: Channel> { paint: Paint<C>, opacity: C, mask: C, operator: Operator }
+pub data Layer<C: Channel> { paint: Paint<C>, opacity: C, mask: C, mode: Mode, operator: Operator }
   where C.zero <= opacity <= C.full and C.zero <= mask <= C.full
 
 pub fn Layer.new(
   take paint: Paint<C>,
   opacity: C = C.full,
   mask: C = C.full,
+  mode: Mode = :normal,
   operator: Operator = :source_over,
 ) -> Layer<C> {
-  Layer { paint, opacity, mask, operator }
+  Layer { paint, opacity, mask, mode, operator }
 }
 
 // Lays the layers on the backdrop, bottom first, and rounds once, at the end.
@@ -42,7 +43,7 @@ fn Picture.under_all(self, layers: [Layer<C>]) -> Picture<C> {
 
 fn Picture.under(self, layer: Layer<C>) -> Picture<C> {
   if layer.opacity == C.zero or layer.mask == C.zero { return self }
-  @toward(layer.paint.picture().blend(self, layer.operator), layer.opacity, layer.mask)
+  @toward(layer.paint.picture().blend(self, layer.mode, layer.operator), layer.opacity, layer.mask)
 }
 
 fn Paint.picture(self) -> Picture<C> {

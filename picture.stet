@@ -92,7 +92,7 @@ inline fn Patch.add(edit self, other: Patch) {
 
 // Does what `Premultiplied.blend` does, by adding up the parts of the pixel that the operator
 // keeps.
-fn Picture.blend(self, backdrop: Picture<C>, operator: Operator) -> Picture<C> {
+fn Picture.blend(self, backdrop: Picture<C>, mode: Mode, operator: Operator) -> Picture<C> {
   (top, bottom) = (@alpha.area(), backdrop.alpha.area())
   if top == precise.zero and not operator.is_masking() { return backdrop }
 
@@ -102,7 +102,12 @@ fn Picture.blend(self, backdrop: Picture<C>, operator: Operator) -> Picture<C> {
   }
 
   if operator.source_share is :inside | :whole {
-    kept.add(Patch { levels: @levels, area: Share.inside.area(top, bottom) })
+    var overlap = Patch { levels: @levels, area: Share.inside.area(top, bottom) }
+    if mode is not :normal {
+      for i, edit level in overlap.levels { level = mode.mix<C>(level, backdrop.levels[i]) }
+    }
+
+    kept.add(overlap)
   }
 
   // Only `:plus` covers the pixel more than once. Its light is then packed into the one pixel.

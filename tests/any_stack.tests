@@ -1,5 +1,5 @@
 // Draws stacks of layers, in any channel type.
-import composite { Channel, Layer, Operator, Paint, Premultiplied, Straight }
+import composite { Channel, Layer, Mode, Operator, Paint, Premultiplied, Straight }
 import random { Rng }
 import ./alphas { Normalised, UpTo }
 import ./own_channels { Deep, TwentyFourBit, Video }
@@ -94,6 +94,8 @@ pub fn any_paint<C: Drawn>(edit rng: Rng) -> Paint<C> {
   }
 }
 
+pub fn any_mode(edit rng: Rng) -> Mode { Mode.all[rng.below(Mode.all.size)] }
+
 // Too many of the others would erase most of the stack.
 pub fn any_operator(edit rng: Rng) -> Operator {
   if rng.below(2) == 0 { :source_over } else { Operator.all[rng.below(Operator.all.size)] }
@@ -106,7 +108,7 @@ fn any_strength<C: Drawn>(edit rng: Rng) -> C {
 
 pub fn any_layer<C: Drawn>(edit rng: Rng) -> Layer<C> {
   (opacity, mask) = (any_strength<C>(edit rng), any_strength<C>(edit rng))
-  Layer(any_paint<C>(edit rng), opacity, mask, operator: any_operator(edit rng))
+  Layer(any_paint<C>(edit rng), opacity, mask, any_mode(edit rng), operator: any_operator(edit rng))
 }
 
 pub fn any_layers<C: Drawn>(edit rng: Rng) -> List<Layer<C>> {

@@ -80,6 +80,13 @@ test "a float's backdrop comes back exactly if no layer acts on it" {
   expect flatten([Layer(white, mask: percent(0.0), operator: :clear)], film) == film
 }
 
+test "a float's alpha is kept exactly by source-atop layers, and by source-over ones if it's full" {
+  glaze = Layer(:straight(percents(30.0, 60.0, 90.0, 18.4)), percent(33.0), mode: :multiply)
+  tint = Layer { ..glaze, operator: :source_atop }
+  expect flatten([tint, tint, tint], film).alpha == percent(57.0)
+  expect flatten([glaze, glaze, glaze], grey(percent(50.0))).alpha == percent(100.0)
+}
+
 test "an opacity or a mask that's out of range panics, even if the other is zero" {
   (wrong, other) = (percent(each(100.5, -0.5, F64.nan())), percent(each(0.0, 100.0)))
   sim.allow_panics(2)

@@ -10,7 +10,7 @@ pub fn flattened<C: Channel>(layers: [Layer<C>], backdrop: Premultiplied<C>) -> 
   var picture = exact.layers(backdrop)
   for layer in layers {
     source = painted(layer.paint)
-    laid = List.filled_by(3, i => exact.composited(source[i], picture[i], layer.operator))
+    laid = List.filled_by(3, i => exact.blended(source[i], picture[i], layer.mode, layer.operator))
     picture = moved(picture, laid, level(layer.opacity).times(level(layer.mask)))
   }
 

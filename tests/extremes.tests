@@ -1,0 +1,76 @@
+// Colour burn spares only white, and colour dodge only black. So in a stack, the least error at
+// either end of the range can become the whole range.
+import composite { Channel, Layer, Mode, Premultiplied, Straight, flatten }
+import ./any_stack { Drawn }
+import ./own_channels { Deep, TwentyFourBit, Video }
+import ./rounding { Steps }
+
+fn grey<C: Drawn>(position: F64) -> Premultiplied<C> {
+  level = C.at(position)
+  Premultiplied { red: level, green: level, blue: level, alpha: C.full }
+}
+
+// Lays opaque greys on another, each in its mode.
+fn stacked<C: Drawn>(backdrop: F64, greys: [(F64, Mode)]) -> Premultiplied<C> {
+  layers = greys.map(((level, mode)) => Layer(:premultiplied(grey<C>(level)), mode: mode))
+  flatten(layers, grey<C>(backdrop))
+}
+
+fn full_steps<C: Drawn>() -> F64 { F64(C.steps else panic("it's an integer")) }
+
+fn expect_only_just_clips<C: Drawn>(g: F64) {
+  full = full_steps<C>()
+  (black, white) = (grey<C>(0.0), grey<C>(full))
+  expect stacked<C>(g, [(full - g, :colour_dodge), (0.0, :colour_burn)]) == white
+  expect stacked<C>(g, [(full - g - 1.0, :colour_dodge), (0.0, :colour_burn)]) == black
+  expect stacked<C>(g, [(full - g, :colour_burn), (full, :colour_dodge)]) == black
+}
+
+// Tries each grey that's near either end.
+fn expect_all_only_just_clip<C: Drawn>() {
+  for g in 1..=127 {
+    expect_only_just_clips<C>(F64(g))
+    expect_only_just_clips<C>(full_steps<C>() - F64(g))
+  }
+}
+
+test "a dodge or a burn that only just clips gives white or black, and one step less doesn't" {
+  expect_all_only_just_clip<u8>()
+  expect_all_only_just_clip<u16>()
+  expect_all_only_just_clip<Video>()
+  expect_all_only_just_clip<Steps<16_777_215>>()
+  expect_all_only_just_clip<TwentyFourBit>()
+  expect_all_only_just_clip<Deep>()
+}
+
+// The screen squeezes the grey into the top step, and the burn stretches it out again.
+fn expect_magnified_twice<C: Drawn>(g: F64) {
+  full = full_steps<C>()
+  squeezed: List<(F64, Mode)> = [(full - 1.0, :screen), (1.0, :colour_burn)]
+  expect stacked<C>(g, squeezed + [(full - g, :colour_dodge), (0.0, :colour_burn)]) == grey<C>(full)
+}
+
+test "white is still white after its error has been magnified twice" {
+  for g in 1..=100 {
+    expect_magnified_twice<u8>(F64(g))
+    expect_magnified_twice<u16>(F64(g))
+    expect_magnified_twice<Steps<16_777_215>>(F64(g))
+  }
+}
+
+fn expect_cancels<C: Drawn>(level: C, top: C, bottom: C) {
+  paint = Straight { red: level, green: level, blue: level, alpha: top }
+  layers = [
+    Layer(:straight(Straight { ..paint, alpha: bottom })),
+    Layer(:straight(paint), mode: :difference, operator: :source_in),
+    Layer(:premultiplied(grey<C>(1.0)), mode: :colour_dodge, operator: :source_atop),
+  ]
+
+  expect flatten(layers, Premultiplied<C>.transparent()).red == C.zero
+}
+
+test "a float's difference from the same colour at another alpha stays black" (words: [u16; 3]) {
+  [level, top, bottom] = words.map(word => F64(word) / 65_535.0) else panic("there are three")
+  expect_cancels(level, top, bottom)
+  expect_cancels(F32(level), F32(top), F32(bottom))
+}
