@@ -36,19 +36,42 @@ inline fn screened<C: Channel>(light: Precise, base: Precise) -> Precise {
 
 // base / (1 - light), up to 1. Black stays black under any light.
 fn dodged<C: Channel>(light: Precise, base: Precise) -> Precise {
-  if base == precise.zero { return precise.zero }
+  if is_spared<C>(base) { return precise.zero }
   headroom = inverted<C>(light)
-  if base >= headroom { return level_of(C.full) }
+  if clips<C>(headroom.excess_over(base)) { return level_of(C.full) }
   base.times(level_of(C.full)).divided_by(headroom)
 }
 
 // 1 - (1 - base) / light, down to 0. White stays white under any light.
 fn burnt<C: Channel>(light: Precise, base: Precise) -> Precise {
-  if inverted<C>(base) == precise.zero { return level_of(C.full) }
+  if is_spared<C>(inverted<C>(base)) { return level_of(C.full) }
   left = base.excess_over(inverted<C>(light))
-  if left == precise.zero { return left }
+  if clips<C>(left) { return precise.zero }
   left.times(level_of(C.full)).divided_by(light)
 }
+
+// Whether a base that's this far from white or black counts as that. In an integer channel, it
+// does within a thousandth of a step, which is when 500 times as far still rounds to either end.
+inline fn is_spared<C: Channel>(distance: Precise) -> Bool {
+  if distance == precise.zero { return true }
+  (magnified, full) = (distance.high * 500.0, level_of(C.full).high)
+  magnified < full
+    and nearest_to_float<C>(magnified) == C.zero
+    and nearest_to_float<C>(full - magnified) == C.full
+    and is_integer<C>()
+}
+
+// Whether a base that's this far short of clipping does. If an integer's steps widen to fractions,
+// as they do if it divides by 255, then the last digit of a shortfall is only that rounding.
+inline fn clips<C: Channel>(shortfall: Precise) -> Bool {
+  if shortfall == precise.zero { return true }
+  shortfall.high <= level_of(C.full).high * 2.0 * F64.epsilon()
+    and is_integer<C>()
+    and nearest_to_float<C>(0.25) != C.zero
+}
+
+// A channel doesn't say which it is, but a float can be far fainter than any integer.
+fn is_integer<C: Channel>() -> Bool { nearest_to_float<C>(level_of(C.full).high * 1e-30) == C.zero }
 
 fn hard_lit<C: Channel>(light: Precise, base: Precise) -> Precise {
   doubled = light.plus(light)

@@ -25,7 +25,7 @@ pub fn Layer.straight(self) -> Fraction {
 
 // Adds up the parts of the pixel that the operator keeps. `blend` is the straight colour that the
 // source has where the two overlap.
-fn kept(source: Layer, backdrop: Layer, blend: Fraction, operator: Operator) -> Fraction {
+pub fn kept(source: Layer, backdrop: Layer, blend: Fraction, operator: Operator) -> Fraction {
   (source_alone, _) = model.fractions(operator, 1.0, 0.0)
   (_, backdrop_alone) = model.fractions(operator, 0.0, 1.0)
   (source_in_overlap, backdrop_in_overlap) = model.fractions(operator, 1.0, 1.0)
@@ -49,7 +49,7 @@ fn kept(source: Layer, backdrop: Layer, blend: Fraction, operator: Operator) -> 
 fn Layer.white(self) -> Layer { Layer { value: @alpha, alpha: @alpha } }
 
 // The standard's B(Cb, Cs), of straight channels.
-fn mixed(mode: Mode, cb: Fraction, cs: Fraction) -> Fraction {
+pub fn mixed(mode: Mode, cb: Fraction, cs: Fraction) -> Fraction {
   doubled = cs.times(ratio(2))
   is_dark = cs.is_at_most(ratio(1, 2))
   match mode {

@@ -5,6 +5,25 @@ import ./any_stack { Drawn }
 import ./own_channels { Deep, TwentyFourBit, Video }
 import ./rounding { Steps }
 
+// An integer with n steps that widens to a full of 1, so that widening it rounds.
+data Unit<n> { count: Int }
+Unit is Ordered
+
+Unit<n> is Channel {
+  Wide = F64
+  zero = Unit<n> { count: 0 }
+  full = Unit<n> { count: n }
+  fn widen(self) -> F64 { F64(@count) / F64(n) }
+  fn nearest(numerator: F64, denominator: F64) -> Unit<n> {
+    Unit<n> { count: Int((numerator / denominator * F64(n)).round()) }
+  }
+}
+
+Unit<n> is Drawn {
+  steps = n
+  fn at(position: F64) -> Unit<n> { Unit<n> { count: Int(position) } }
+}
+
 fn grey<C: Drawn>(position: F64) -> Premultiplied<C> {
   level = C.at(position)
   Premultiplied { red: level, green: level, blue: level, alpha: C.full }
@@ -41,6 +60,13 @@ test "a dodge or a burn that only just clips gives white or black, and one step 
   expect_all_only_just_clip<Steps<16_777_215>>()
   expect_all_only_just_clip<TwentyFourBit>()
   expect_all_only_just_clip<Deep>()
+  expect_all_only_just_clip<Unit<255>>()
+  expect_all_only_just_clip<Unit<16_777_215>>()
+}
+
+test "a dodge that falls short of clipping by 1 / full of a step doesn't clip" {
+  below = full_steps<Deep>() - 1.0
+  expect stacked<Deep>(1.0, [(below, :multiply), (below, :colour_dodge)]) == grey<Deep>(below)
 }
 
 // The screen squeezes the grey into the top step, and the burn stretches it out again.
@@ -55,7 +81,35 @@ test "white is still white after its error has been magnified twice" {
     expect_magnified_twice<u8>(F64(g))
     expect_magnified_twice<u16>(F64(g))
     expect_magnified_twice<Steps<16_777_215>>(F64(g))
+    expect_magnified_twice<Unit<255>>(F64(g))
   }
+}
+
+// The multiplies leave a grey that's 1 / full of a step above black, and the screens one as far
+// below white.
+fn is_spared<C: Drawn>() -> Bool {
+  full = full_steps<C>()
+  dodged = stacked<C>(1.0, [(1.0, :multiply), (full, :colour_dodge)])
+  burnt = stacked<C>(full - 1.0, [(full - 1.0, :screen), (0.0, :colour_burn)])
+  expect (dodged, burnt) == (grey<C>(0.0), grey<C>(full))
+    or (dodged, burnt) == (grey<C>(full), grey<C>(0.0))
+  dodged == grey<C>(0.0)
+}
+
+test "an integer is spared within a thousandth of a step, and no further" {
+  expect is_spared<Steps<1_001>>() and is_spared<Unit<1_001>>() and is_spared<Deep>()
+  expect not is_spared<Steps<999>>() and not is_spared<Unit<999>>() and not is_spared<u8>()
+}
+
+fn expect_not_spared<C: Drawn>() {
+  (black, white) = (grey<C>(0.0), grey<C>(1.0))
+  expect stacked<C>(1e-30, [(1e-30, :multiply), (1.0, :colour_dodge)]) == white
+  expect stacked<C>(1.0 - 1e-7, [(1.0 - 1e-7, :screen), (0.0, :colour_burn)]) == black
+}
+
+test "a float that's nearly white or black isn't spared" {
+  expect_not_spared<F32>()
+  expect_not_spared<F64>()
 }
 
 fn expect_cancels<C: Drawn>(level: C, top: C, bottom: C) {

@@ -1,20 +1,41 @@
 // Flattens a stack in exact fractions. It reads the package's layers, and calls none of its code.
-import composite { Channel, Layer, Paint, Premultiplied }
+import composite { Channel, Layer, Mode, Operator, Paint, Premultiplied }
+import ./any_stack { Drawn }
 import ./exact { level }
-import ./fraction { Fraction }
+import ./fraction { Fraction, ratio }
 
 // Premultiplied red, green and blue, each with the alpha.
 pub type Picture = List<exact.Layer>
 
-pub fn flattened<C: Channel>(layers: [Layer<C>], backdrop: Premultiplied<C>) -> Picture {
+pub fn flattened<C: Drawn>(layers: [Layer<C>], backdrop: Premultiplied<C>) -> Picture {
   var picture = exact.layers(backdrop)
   for layer in layers {
     source = painted(layer.paint)
-    laid = List.filled_by(3, i => exact.blended(source[i], picture[i], layer.mode, layer.operator))
+    laid = List.filled_by(3, i => blended<C>(source[i], picture[i], layer.mode, layer.operator))
     picture = moved(picture, laid, level(layer.opacity).times(level(layer.mask)))
   }
 
   picture
+}
+
+// An integer's burn and dodge also spare what's within a thousandth of a step of white or black.
+fn blended<C: Drawn>(
+  source: exact.Layer,
+  backdrop: exact.Layer,
+  mode: Mode,
+  operator: Operator,
+) -> exact.Layer {
+  var base = backdrop.straight()
+  if C.steps is some(steps) {
+    margin = ratio(1, 1_000 * steps)
+    if mode is :colour_dodge and not margin.is_at_most(base) { base = ratio(0) }
+    if mode is :colour_burn and not margin.is_at_most(base.complement()) { base = ratio(1) }
+  }
+
+  exact.Layer {
+    value: exact.kept(source, backdrop, exact.mixed(mode, base, source.straight()), operator),
+    alpha: exact.composited(source, backdrop, operator).alpha,
+  }
 }
 
 fn moved(without: Picture, laid: Picture, strength: Fraction) -> Picture {
