@@ -2,12 +2,21 @@
 
 part of composite
 
-// What a layer shows.
-pub type Paint<C: Channel> = straight(Straight<C>) | premultiplied(Premultiplied<C>)
-
 // Its strength is its opacity times its mask's coverage. Either one out of range panics.
-pub data Layer<C: Channel> { paint: Paint<C>, opacity: C, mask: C, mode: Mode, operator: Operator }
+pub data Layer<C: Channel> { content: Content<C>, opacity: C, mask: C }
   where C.zero <= opacity <= C.full and C.zero <= mask <= C.full
+
+// A pass-through group's layers act directly on what's beneath it, so it has no other settings.
+pub type Content<C: Channel> = source(Source<C>) | pass_through(List<Layer<C>>)
+
+// A paint, and how it's laid on what's beneath it.
+pub data Source<C: Channel> { paint: Paint<C>, mode: Mode, operator: Operator }
+
+// An isolated group is flattened on a transparent backdrop, and is then a colour like any other.
+pub type Paint<C: Channel> =
+  | straight(Straight<C>)
+  | premultiplied(Premultiplied<C>)
+  | isolated(List<Layer<C>>)
 
 pub fn Layer.new(
   take paint: Paint<C>,
@@ -16,7 +25,15 @@ pub fn Layer.new(
   mode: Mode = :normal,
   operator: Operator = :source_over,
 ) -> Layer<C> {
-  Layer { paint, opacity, mask, mode, operator }
+  Layer { content: :source(Source { paint, mode, operator }), opacity, mask }
+}
+
+pub fn Layer.pass_through(
+  take layers: List<Layer<C>>,
+  opacity: C = C.full,
+  mask: C = C.full,
+) -> Layer<C> {
+  Layer { content: :pass_through(layers), opacity, mask }
 }
 
 // Lays the layers on the backdrop, bottom first, and rounds once, at the end.
@@ -43,12 +60,18 @@ fn Picture.under_all(self, layers: [Layer<C>]) -> Picture<C> {
 
 fn Picture.under(self, layer: Layer<C>) -> Picture<C> {
   if layer.opacity == C.zero or layer.mask == C.zero { return self }
-  @toward(layer.paint.picture().blend(self, layer.mode, layer.operator), layer.opacity, layer.mask)
+  laid = match layer.content {
+    :source(source) => source.paint.picture().blend(self, source.mode, source.operator)
+    :pass_through(layers) => @under_all(layers)
+  }
+
+  @toward(laid, layer.opacity, layer.mask)
 }
 
 fn Paint.picture(self) -> Picture<C> {
   match self {
     :straight(colour) => colour.picture()
     :premultiplied(colour) => colour.picture()
+    :isolated(layers) => Premultiplied<C>.transparent().picture().under_all(layers)
   }
 }

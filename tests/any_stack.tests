@@ -87,9 +87,11 @@ pub fn any_colour<C: Drawn>(edit rng: Rng) -> Premultiplied<C> {
   any_straight<C>(edit rng).premultiplied()
 }
 
-pub fn any_paint<C: Drawn>(edit rng: Rng) -> Paint<C> {
-  match rng.below(2) {
-    0 => :straight(any_straight<C>(edit rng))
+// `depth` is how deep its groups may be nested.
+pub fn any_paint<C: Drawn>(edit rng: Rng, depth: Int) -> Paint<C> {
+  match rng.below(5) {
+    0 if depth > 0 => :isolated(any_layers<C>(edit rng, depth - 1))
+    1 | 2 => :straight(any_straight<C>(edit rng))
     else => :premultiplied(any_colour<C>(edit rng))
   }
 }
@@ -106,11 +108,15 @@ fn any_strength<C: Drawn>(edit rng: Rng) -> C {
   if rng.below(2) == 0 { C.full } else { any_channel<C>(edit rng) }
 }
 
-pub fn any_layer<C: Drawn>(edit rng: Rng) -> Layer<C> {
+pub fn any_layer<C: Drawn>(edit rng: Rng, depth: Int) -> Layer<C> {
   (opacity, mask) = (any_strength<C>(edit rng), any_strength<C>(edit rng))
-  Layer(any_paint<C>(edit rng), opacity, mask, any_mode(edit rng), operator: any_operator(edit rng))
+  if depth > 0 and rng.below(6) == 0 {
+    return Layer.pass_through(any_layers<C>(edit rng, depth - 1), opacity, mask)
+  }
+
+  Layer(any_paint<C>(edit rng, depth), opacity, mask, any_mode(edit rng), any_operator(edit rng))
 }
 
-pub fn any_layers<C: Drawn>(edit rng: Rng) -> List<Layer<C>> {
-  List.filled_by(rng.below(5), _ => any_layer<C>(edit rng))
+pub fn any_layers<C: Drawn>(edit rng: Rng, depth: Int = 2) -> List<Layer<C>> {
+  List.filled_by(rng.below(3 + depth), _ => any_layer<C>(edit rng, depth))
 }

@@ -22,6 +22,7 @@ const sky = pixel(0, 0, 255)
 test "faint layers add up" {
   veils = List.filled(48, Layer(:premultiplied(pixel(0, 0, 0, 1))))
   expect flatten(veils, grey<u8>(127)) == grey<u8>(105)
+  expect flatten([Layer(:isolated(veils))], grey<u8>(127)) == grey<u8>(105)
 
   washes = List.filled(600, Layer(paint(200, 60, 30), opacity: 3))
   expect flatten(washes, grey<u8>(255)) == pixel(200, 60, 30)
@@ -59,6 +60,25 @@ test "plus saturates before the layer's strength applies" {
   expect flatten([light], grey<u8>(100)) == grey<u8>(162)
 }
 
+test "a mode reaches what's beneath a pass-through group, and not an isolated one" {
+  (group, backdrop) = ([Layer(paint(128, 64, 255), mode: :multiply)].list(), pixel(200, 100, 50))
+  expect flatten([Layer(:isolated(group))], backdrop) == pixel(128, 64, 255)
+  expect flatten([Layer(:isolated(group), opacity: 102)], backdrop) == pixel(171, 86, 132)
+  expect flatten([Layer.pass_through(group)], backdrop) == pixel(100, 25, 50)
+  expect flatten([Layer.pass_through(group, opacity: 102)], backdrop) == pixel(160, 70, 50)
+}
+
+test "an eraser reaches what's beneath a pass-through group, and not an isolated one" {
+  group = [Layer(paint(255, 0, 0)), Layer(paint(0, 0, 0, 102), operator: :destination_out)].list()
+  expect flatten([Layer(:isolated(group))], sky) == pixel(153, 0, 102)
+  expect flatten([Layer.pass_through(group)], sky) == pixel(153, 0, 0, 153)
+}
+
+test "an empty isolated group is a transparent colour, so it erases with a masking operator" {
+  expect flatten([Layer<u8>(:isolated([]), mode: :multiply)], sky) == sky
+  expect flatten([Layer<u8>(:isolated([]), operator: :destination_in)], sky) == nothing
+}
+
 type Percent = UpTo<100>
 
 fn percent(value: F64) -> Percent { Percent { value } }
@@ -77,12 +97,15 @@ const film = Premultiplied {
 test "a float's backdrop comes back exactly if no layer acts on it" {
   white = Paint<Percent>.straight(percents(100.0, 100.0, 100.0, 100.0))
   expect flatten([], film) == film
+  expect flatten([Layer<Percent>.pass_through([])], film) == film
+  expect flatten([Layer.pass_through([], opacity: percent(33.0))], film) == film
   expect flatten([Layer(white, mask: percent(0.0), operator: :clear)], film) == film
 }
 
 test "a float's alpha is kept exactly by source-atop layers, and by source-over ones if it's full" {
-  glaze = Layer(:straight(percents(30.0, 60.0, 90.0, 18.4)), percent(33.0), mode: :multiply)
-  tint = Layer { ..glaze, operator: :source_atop }
+  ink = Paint<Percent>.straight(percents(30.0, 60.0, 90.0, 18.4))
+  tint = Layer(ink, opacity: percent(33.0), mode: :multiply, operator: :source_atop)
+  glaze = Layer(ink, opacity: percent(33.0), mode: :multiply)
   expect flatten([tint, tint, tint], film).alpha == percent(57.0)
   expect flatten([glaze, glaze, glaze], grey(percent(50.0))).alpha == percent(100.0)
 }
@@ -97,4 +120,16 @@ test "an opacity or a mask that's out of range panics, even if the other is zero
 test "10,000 layers are flattened in 16 bits" {
   veil = Layer(:straight(Straight<u16> { red: 0, green: 0, blue: 0, alpha: 1 }))
   expect flatten(List.filled(10_000, veil), grey<u16>(65_535)) == grey<u16>(56_261)
+}
+
+test "groups are nested 1,000 deep" {
+  var isolated = Layer(:premultiplied(grey<u16>(65_535))), passing = isolated
+  for _ in 0..1_000 {
+    isolated = Layer(:isolated([isolated]), opacity: 65_500)
+    passing = Layer.pass_through([passing], opacity: 65_500)
+  }
+
+  veil = Premultiplied<u16> { red: 38_412, green: 38_412, blue: 38_412, alpha: 38_412 }
+  expect flatten([isolated], Premultiplied<u16>.transparent()) == veil
+  expect flatten([passing], Premultiplied<u16>.transparent()) == veil
 }

@@ -1,5 +1,5 @@
 // Flattens a stack in exact fractions. It reads the package's layers, and calls none of its code.
-import composite { Channel, Layer, Mode, Operator, Paint, Premultiplied }
+import composite { Layer, Mode, Operator, Paint, Premultiplied }
 import ./any_stack { Drawn }
 import ./exact { level }
 import ./fraction { Fraction, ratio }
@@ -8,10 +8,20 @@ import ./fraction { Fraction, ratio }
 pub type Picture = List<exact.Layer>
 
 pub fn flattened<C: Drawn>(layers: [Layer<C>], backdrop: Premultiplied<C>) -> Picture {
-  var picture = exact.layers(backdrop)
+  stacked(layers, exact.layers(backdrop))
+}
+
+fn stacked<C: Drawn>(layers: [Layer<C>], beneath: Picture) -> Picture {
+  var picture = beneath
   for layer in layers {
-    source = painted(layer.paint)
-    laid = List.filled_by(3, i => blended<C>(source[i], picture[i], layer.mode, layer.operator))
+    laid = match layer.content {
+      :pass_through(inner) => stacked(inner, picture)
+      :source(source) => {
+        colour = painted(source.paint)
+        List.filled_by(3, i => blended<C>(colour[i], picture[i], source.mode, source.operator))
+      }
+    }
+
     picture = moved(picture, laid, level(layer.opacity).times(level(layer.mask)))
   }
 
@@ -49,11 +59,13 @@ fn between(start: Fraction, end: Fraction, part: Fraction) -> Fraction {
   start.plus(end.minus(start).times(part)).reduced()
 }
 
-fn painted<C: Channel>(paint: Paint<C>) -> Picture {
+fn painted<C: Drawn>(paint: Paint<C>) -> Picture {
   match paint {
     :straight(colour) => [colour.red, colour.green, colour.blue].map(channel => {
       exact.Layer { value: level(channel).times(level(colour.alpha)), alpha: level(colour.alpha) }
     })
     :premultiplied(colour) => exact.layers(colour)
+    :isolated(layers) =>
+      stacked(layers, List.filled(3, exact.Layer { value: ratio(0), alpha: ratio(0) }))
   }
 }
