@@ -1,7 +1,8 @@
 #!/bin/sh
-# Checks that a straight colour can't be used as a premultiplied one, or the other way round.
+# Checks that a straight colour can't be used as a premultiplied one, or the other way round,
+# and that a layer can't be given a setting that it doesn't have.
 #
-# Each case is a program that must be refused, and the same one with a conversion, which must pass.
+# Each case is a program that must be refused, and the same one done properly, which must pass.
 # So a case can't be refused for some other reason, such as a function that was renamed.
 set -eu
 
@@ -11,10 +12,10 @@ trap 'rm -rf "$folder"' EXIT
 
 check() {
   cat > "$folder/main.stet" <<END
-import composite { Premultiplied, Straight }
+import composite { Clipped, Layer, Premultiplied, Straight }
 
 pub fn attempt(paint: Straight<u8>, layer: Premultiplied<u8>) {
-  _ = (paint, layer)
+  _ = (paint, layer, Layer(:straight(paint)), Clipped(:straight(paint)))
   $1
 }
 END
@@ -60,3 +61,20 @@ refused type-mismatch '_ = Premultiplied<u8> { ..paint, red: 0 }' \
   '_ = Premultiplied<u8> { ..paint.premultiplied(), red: 0 }'
 refused type-mismatch '_ = Straight<u8> { ..layer, red: 0 }' \
   '_ = Straight<u8> { ..layer.straight(), red: 0 }'
+
+refused type-mismatch '_ = Layer<u8>(:straight(layer))' '_ = Layer<u8>(:premultiplied(layer))'
+refused type-mismatch '_ = Layer<u8>(:premultiplied(paint))' '_ = Layer<u8>(:straight(paint))'
+
+for setting in 'mode: :normal' 'operator: :source_over' 'clipped: []'; do
+  refused unknown-member "_ = Layer<u8>.pass_through([], $setting)" \
+    "_ = Layer<u8>(:isolated([]), $setting)"
+done
+
+for setting in 'operator: :source_atop' 'clipped: []'; do
+  refused unknown-member "_ = Clipped(:straight(paint), $setting)" \
+    "_ = Layer(:straight(paint), $setting)"
+done
+
+refused unknown-member '_ = Clipped<u8>(:pass_through([]))' '_ = Clipped<u8>(:isolated([]))'
+refused type-mismatch '_ = Layer(:straight(paint), clipped: [Layer(:straight(paint))])' \
+  '_ = Layer(:straight(paint), clipped: [Clipped(:straight(paint))])'

@@ -1,5 +1,5 @@
 // Draws stacks of layers, in any channel type.
-import composite { Channel, Layer, Mode, Operator, Paint, Premultiplied, Straight }
+import composite { Channel, Clipped, Layer, Mode, Operator, Paint, Premultiplied, Straight }
 import random { Rng }
 import ./alphas { Normalised, UpTo }
 import ./own_channels { Deep, TwentyFourBit, Video }
@@ -108,13 +108,20 @@ fn any_strength<C: Drawn>(edit rng: Rng) -> C {
   if rng.below(2) == 0 { C.full } else { any_channel<C>(edit rng) }
 }
 
+pub fn any_clipped<C: Drawn>(edit rng: Rng, depth: Int) -> Clipped<C> {
+  (opacity, mask) = (any_strength<C>(edit rng), any_strength<C>(edit rng))
+  Clipped(any_paint<C>(edit rng, depth), opacity, mask, any_mode(edit rng))
+}
+
 pub fn any_layer<C: Drawn>(edit rng: Rng, depth: Int) -> Layer<C> {
   (opacity, mask) = (any_strength<C>(edit rng), any_strength<C>(edit rng))
   if depth > 0 and rng.below(6) == 0 {
     return Layer.pass_through(any_layers<C>(edit rng, depth - 1), opacity, mask)
   }
 
-  Layer(any_paint<C>(edit rng, depth), opacity, mask, any_mode(edit rng), any_operator(edit rng))
+  clipped = List.filled_by([0, 0, 0, 1, 2][rng.below(5)], _ => any_clipped<C>(edit rng, depth))
+  paint = any_paint<C>(edit rng, depth)
+  Layer(paint, opacity, mask, any_mode(edit rng), any_operator(edit rng), clipped)
 }
 
 pub fn any_layers<C: Drawn>(edit rng: Rng, depth: Int = 2) -> List<Layer<C>> {

@@ -1,5 +1,7 @@
 // Stacks of layers whose answers are known.
-import composite { Channel, Layer, Paint, Premultiplied, Straight, flatten, flatten_straight }
+import composite {
+  Channel, Clipped, Layer, Paint, Premultiplied, Straight, flatten, flatten_straight,
+}
 import sim
 import tasks
 import ./alphas { UpTo }
@@ -79,6 +81,19 @@ test "an empty isolated group is a transparent colour, so it erases with a maski
   expect flatten([Layer<u8>(:isolated([]), operator: :destination_in)], sky) == nothing
 }
 
+test "clipped layers colour their carrier, and are laid down with it" {
+  clipped =
+    [Clipped(paint(128, 128, 128), mode: :multiply), Clipped(paint(0, 0, 255), opacity: 51)].list()
+  carrier = Layer(paint(255, 200, 0, 102), clipped: clipped)
+  expect flatten([carrier], nothing) == pixel(41, 32, 20, 102)
+
+  screened = Layer(paint(255, 200, 0, 102), opacity: 204, mode: :screen, clipped: clipped)
+  expect flatten([screened], grey<u8>(100)) == pixel(120, 116, 110)
+
+  unseen = Layer(paint(255, 200, 0, 0), opacity: 204, mode: :screen, clipped: clipped)
+  expect flatten([unseen], grey<u8>(100)) == grey<u8>(100)
+}
+
 type Percent = UpTo<100>
 
 fn percent(value: F64) -> Percent { Percent { value } }
@@ -112,9 +127,13 @@ test "a float's alpha is kept exactly by source-atop layers, and by source-over 
 
 test "an opacity or a mask that's out of range panics, even if the other is zero" {
   (wrong, other) = (percent(each(100.5, -0.5, F64.nan())), percent(each(0.0, 100.0)))
-  sim.allow_panics(2)
-  expect tasks.isolated(() => Layer(:premultiplied(film), opacity: wrong, mask: other)) fails _
-  expect tasks.isolated(() => Layer(:premultiplied(film), opacity: other, mask: wrong)) fails _
+  ink = Paint.premultiplied(film)
+  sim.allow_panics(6)
+  for (opacity, mask) in [(wrong, other), (other, wrong)] {
+    expect tasks.isolated(() => Layer(ink, opacity, mask)) fails _
+    expect tasks.isolated(() => Layer.pass_through([], opacity, mask)) fails _
+    expect tasks.isolated(() => Clipped(ink, opacity, mask)) fails _
+  }
 }
 
 test "10,000 layers are flattened in 16 bits" {
@@ -123,13 +142,16 @@ test "10,000 layers are flattened in 16 bits" {
 }
 
 test "groups are nested 1,000 deep" {
-  var isolated = Layer(:premultiplied(grey<u16>(65_535))), passing = isolated
+  var isolated = Layer(:premultiplied(grey<u16>(65_535))), passing = isolated, clipping = isolated
   for _ in 0..1_000 {
     isolated = Layer(:isolated([isolated]), opacity: 65_500)
     passing = Layer.pass_through([passing], opacity: 65_500)
+    inner = Clipped<u16>(:isolated([clipping]), opacity: 65_500)
+    clipping = Layer(:premultiplied(grey<u16>(0)), clipped: [inner])
   }
 
   veil = Premultiplied<u16> { red: 38_412, green: 38_412, blue: 38_412, alpha: 38_412 }
   expect flatten([isolated], Premultiplied<u16>.transparent()) == veil
   expect flatten([passing], Premultiplied<u16>.transparent()) == veil
+  expect flatten([clipping], Premultiplied<u16>.transparent()) == grey<u16>(38_412)
 }

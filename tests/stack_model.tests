@@ -1,5 +1,5 @@
 // Flattens a stack in exact fractions. It reads the package's layers, and calls none of its code.
-import composite { Layer, Mode, Operator, Paint, Premultiplied }
+import composite { Layer, Mode, Operator, Paint, Premultiplied, Source }
 import ./any_stack { Drawn }
 import ./exact { level }
 import ./fraction { Fraction, ratio }
@@ -17,11 +17,22 @@ fn stacked<C: Drawn>(layers: [Layer<C>], beneath: Picture) -> Picture {
     laid = match layer.content {
       :pass_through(inner) => stacked(inner, picture)
       :source(source) => {
-        colour = painted(source.paint)
+        colour = with_clipped(source)
         List.filled_by(3, i => blended<C>(colour[i], picture[i], source.mode, source.operator))
       }
     }
 
+    picture = moved(picture, laid, level(layer.opacity).times(level(layer.mask)))
+  }
+
+  picture
+}
+
+fn with_clipped<C: Drawn>(source: Source<C>) -> Picture {
+  var picture = painted(source.paint)
+  for layer in source.clipped {
+    colour = painted(layer.paint)
+    laid = List.filled_by(3, i => blended<C>(colour[i], picture[i], layer.mode, :source_atop))
     picture = moved(picture, laid, level(layer.opacity).times(level(layer.mask)))
   }
 
