@@ -58,7 +58,7 @@ pub fn Clipped.new(
 // Lays the layers on the backdrop, bottom first, and rounds once, at the end.
 pub fn flatten<C: Channel>(layers: [Layer<C>], backdrop: Premultiplied<C>) -> Premultiplied<C> {
   start = backdrop.picture()
-  picture = start.under_all(layers)
+  picture = start.under(layers)
 
   // A user's channel may not survive being widened and rounded again.
   if picture == start { backdrop } else { picture.premultiplied() }
@@ -67,41 +67,69 @@ pub fn flatten<C: Channel>(layers: [Layer<C>], backdrop: Premultiplied<C>) -> Pr
 // The same, for a straight answer. If its alpha rounds to zero, it's transparent black.
 pub fn flatten_straight<C: Channel>(layers: [Layer<C>], backdrop: Premultiplied<C>) -> Straight<C> {
   start = backdrop.picture()
-  picture = start.under_all(layers)
+  picture = start.under(layers)
   if picture == start { backdrop.straight() } else { picture.straight() }
 }
 
-fn Picture.under_all(self, layers: [Layer<C>]) -> Picture<C> {
-  var picture = self
-  for layer in layers { picture = picture.under(layer) }
+// What's left to do to the picture that's being worked on.
+type Step<C: Channel> =
+  | add_layers([Layer<C>])
+  | add_clipped([Clipped<C>])
+  | start_on(read Paint<C>)
+  | lay_down(Opened<C>, Mode, Operator)
+  | end_pass_through(Opened<C>)
+
+// A layer whose contents are being worked on, with the picture as it was without the layer.
+data Opened<C: Channel> { beneath: Picture<C>, opacity: C, mask: C }
+
+// This keeps a list of steps, since a task or a browser hasn't the stack to recurse 1,000 groups
+// deep.
+fn Picture.under(self, layers: [Layer<C>]) -> Picture<C> {
+  var picture = self, steps: List<Step<C>> = [:add_layers(layers)]
+  while steps.pop() is some(step) {
+    match step {
+      :add_layers(pending) => {
+        layer = pending.first() else continue
+        steps.push(:add_layers(pending[1..]))
+        if layer.opacity == C.zero or layer.mask == C.zero { continue }
+        opened = Opened { beneath: picture, opacity: layer.opacity, mask: layer.mask }
+        match layer.content {
+          :source(source) => {
+            steps.push(:lay_down(opened, source.mode, source.operator))
+            steps.push(:add_clipped(source.clipped))
+            steps.push(:start_on(source.paint))
+          }
+          :pass_through(inner) => {
+            steps.push(:end_pass_through(opened))
+            steps.push(:add_layers(inner))
+          }
+        }
+      }
+      :add_clipped(pending) => {
+        layer = pending.first() else continue
+        steps.push(:add_clipped(pending[1..]))
+        if layer.opacity == C.zero or layer.mask == C.zero { continue }
+        opened = Opened { beneath: picture, opacity: layer.opacity, mask: layer.mask }
+        steps.push(:lay_down(opened, layer.mode, :source_atop))
+        steps.push(:start_on(layer.paint))
+      }
+      :start_on(:straight(colour)) => picture = colour.picture()
+      :start_on(:premultiplied(colour)) => picture = colour.picture()
+      :start_on(:isolated(inner)) => {
+        picture = Premultiplied<C>.transparent().picture()
+        steps.push(:add_layers(inner))
+      }
+      :lay_down(opened, mode, operator) => {
+        picture = opened.close(picture.blend(opened.beneath, mode, operator))
+      }
+      :end_pass_through(opened) => picture = opened.close(picture)
+    }
+  }
+
   picture
 }
 
-fn Picture.under(self, layer: Layer<C>) -> Picture<C> {
-  if layer.opacity == C.zero or layer.mask == C.zero { return self }
-  laid = match layer.content {
-    :source(source) => source.picture().blend(self, source.mode, source.operator)
-    :pass_through(layers) => @under_all(layers)
-  }
-
-  @toward(laid, layer.opacity, layer.mask)
-}
-
-fn Source.picture(self) -> Picture<C> {
-  var picture = @paint.picture()
-  for layer in @clipped {
-    if layer.opacity == C.zero or layer.mask == C.zero { continue }
-    laid = layer.paint.picture().blend(picture, layer.mode, :source_atop)
-    picture = picture.toward(laid, layer.opacity, layer.mask)
-  }
-
-  picture
-}
-
-fn Paint.picture(self) -> Picture<C> {
-  match self {
-    :straight(colour) => colour.picture()
-    :premultiplied(colour) => colour.picture()
-    :isolated(layers) => Premultiplied<C>.transparent().picture().under_all(layers)
-  }
+// Takes the picture with the layer at full strength.
+inline fn Opened.close(self, laid: Picture<C>) -> Picture<C> {
+  @beneath.toward(laid, @opacity, @mask)
 }
