@@ -1,5 +1,7 @@
 // Draws stacks of layers, in any channel type.
-import composite { Channel, Clipped, Layer, Mode, Operator, Paint, Premultiplied, Straight }
+import composite {
+  Arithmetic, Channel, Clipped, Layer, Mode, Operator, Paint, Premultiplied, Straight,
+}
 import random { Rng }
 import ./alphas { Normalised, UpTo }
 import ./own_channels { Deep, TwentyFourBit, Video }
@@ -8,6 +10,9 @@ import ./rounding { Steps }
 pub trait Drawn: Channel {
   // How many steps there are from zero to full, or none for a float.
   const steps: Int?
+
+  // A float is drawn as near to an end as 2 to the minus one of these.
+  const depths: [Int; 3] = [3, 10, 20]
 
   // Takes an integer's step, or a float's fraction of full.
   at(position: F64) -> Self uses nothing
@@ -63,11 +68,52 @@ pub Normalised is Drawn {
   fn at(position: F64) -> Normalised { Normalised(position * 255.0) }
 }
 
+// A float with arithmetic of its own, which is drawn all the way down to underflow.
+pub type Faint = distinct F64
+pub type Real = distinct F64
+
+pub Real is Arithmetic {
+  fn times(self, other: Real) -> Real { self * F64(other) }
+  fn times_fraction(self, part: Real, whole: Real) -> Real { self * (part / whole) }
+  fn geometric_mean(self, other: Real) -> Real { Real(F64(@times(other)).sqrt()) }
+}
+
+pub Faint is Channel {
+  Wide = Real
+  zero = 0.0
+  full = 1.0
+  fn widen(self) -> Real { Real(F64(self)) }
+  fn nearest(numerator: Real, denominator: Real) -> Faint { Faint(numerator / denominator) }
+}
+
+pub Faint is Drawn {
+  steps = none
+  depths = [20, 54, 1_074]
+  fn at(position: F64) -> Faint { Faint(position) }
+}
+
+// A float with the largest full that's allowed, which is drawn as far down too.
+pub type Vast = distinct F64
+
+pub Vast is Channel {
+  Wide = F64
+  zero = 0.0
+  full = 1e70
+  fn widen(self) -> F64 { F64(self) }
+  fn nearest(numerator: F64, denominator: F64) -> Vast { Vast(numerator / denominator) }
+}
+
+pub Vast is Drawn {
+  steps = none
+  depths = [20, 54, 1_074]
+  fn at(position: F64) -> Vast { Vast(position * 1e70) }
+}
+
 // It's often at an end, or next to one.
 pub fn any_channel<C: Drawn>(edit rng: Rng) -> C {
   if rng.below(3) == 0 { return [C.zero, C.full, C.full][rng.below(3)] }
   steps = C.steps else {
-    slight = rng.float().ldexp(-rng.below(20))
+    slight = rng.float().ldexp(-rng.below(C.depths[rng.below(3)]))
     return C.at([slight, 1.0 - slight, rng.float().powi(3)][rng.below(3)])
   }
 
@@ -104,7 +150,7 @@ pub fn any_operator(edit rng: Rng) -> Operator {
 }
 
 // An opacity or a mask.
-fn any_strength<C: Drawn>(edit rng: Rng) -> C {
+pub fn any_strength<C: Drawn>(edit rng: Rng) -> C {
   if rng.below(2) == 0 { C.full } else { any_channel<C>(edit rng) }
 }
 

@@ -1,12 +1,14 @@
 // Any stack, judged by exact fractions.
-import composite { Premultiplied, flatten, flatten_straight }
+import composite { Layer, Mode, Premultiplied, Straight, flatten, flatten_straight }
 import random { Rng }
 import ./alphas { UpTo }
-import ./any_stack { Drawn, any_colour, any_layers }
+import ./any_stack { Drawn, any_channel, any_colour, any_layers, any_straight }
 import ./exact { level }
 import ./fraction { Fraction, ratio }
+import ./model
 import ./own_channels { Deep, TwentyFourBit, Video }
 import ./rounding { Steps }
+import ./samples { pixel }
 import ./stack_model
 
 // `precision` is the part of itself that a float may be off by.
@@ -54,4 +56,31 @@ test "a stack of a user's channel is its exact answer, rounded once" (seed: u64)
   expect_as_modelled<TwentyFourBit>(edit rng)
   expect_as_modelled<Deep>(edit rng)
   expect_as_modelled<UpTo<100>>(edit rng, 2.3e-16)
+}
+
+// Fractions would grow too large here. The model in floats is good to 0.0001 of a 24-bit step.
+fn expect_deep_stack_is_close<C: Drawn>(edit rng: Rng) {
+  steps = C.steps else panic("it's an integer")
+  backdrop = any_colour<C>(edit rng)
+  var layers = List<Layer<C>>(), wanted = pixel(backdrop)
+  for _ in 0..10_000 {
+    // They're faint, so that the lowest still shows.
+    paint = Straight { ..any_straight<C>(edit rng), alpha: C.at(F64(1 + rng.below(steps / 100))) }
+    (opacity, mask) = (any_channel<C>(edit rng), C.at(F64(steps / 20)))
+    mode = [Mode.normal, :multiply, :screen][rng.below(3)]
+    layers.push(Layer(:straight(paint), opacity, mask, mode))
+
+    alpha = level(paint.alpha).times(level(opacity)).times(level(mask)).float()
+    opaque = pixel(Straight { ..paint, alpha: C.full }.premultiplied())
+    wanted = model.blended_over(model.faded(opaque, alpha), wanted, mode)
+  }
+
+  expect model.distance(pixel(flatten(layers, backdrop)), wanted) * F64(steps) < 0.501
+}
+
+test "10,000 normal, multiply and screen layers are within 0.501 of a step" {
+  var rng = random.new(u64(each(0..3)))
+  expect_deep_stack_is_close<u8>(edit rng)
+  expect_deep_stack_is_close<Steps<16_777_215>>(edit rng)
+  expect_deep_stack_is_close<TwentyFourBit>(edit rng)
 }
