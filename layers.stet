@@ -57,6 +57,8 @@ pub fn Clipped.new(
 
 // Lays the layers on the backdrop, bottom first, and rounds once, at the end.
 pub fn flatten<C: Channel>(layers: [Layer<C>], backdrop: Premultiplied<C>) -> Premultiplied<C> {
+  claim if all_keep(layers, backdrop.alpha) { result.alpha == backdrop.alpha }
+
   start = backdrop.picture()
   picture = start.under(layers)
 
@@ -66,6 +68,8 @@ pub fn flatten<C: Channel>(layers: [Layer<C>], backdrop: Premultiplied<C>) -> Pr
 
 // The same, for a straight answer. If its alpha rounds to zero, it's transparent black.
 pub fn flatten_straight<C: Channel>(layers: [Layer<C>], backdrop: Premultiplied<C>) -> Straight<C> {
+  claim if all_keep(layers, backdrop.alpha) { result.alpha == backdrop.alpha }
+
   start = backdrop.picture()
   picture = start.under(layers)
   if picture == start { backdrop.straight() } else { picture.straight() }
@@ -82,11 +86,18 @@ type Step<C: Channel> =
 // A layer whose contents are being worked on, with the picture as it was without the layer.
 data Opened<C: Channel> { beneath: Picture<C>, opacity: C, mask: C }
 
-// This keeps a list of steps, since a task or a browser hasn't the stack to recurse 1,000 groups
-// deep.
+// This doesn't recurse, since a task or a browser may not have the stack for 1,000 nested groups.
 fn Picture.under(self, layers: [Layer<C>]) -> Picture<C> {
+  spec alpha = if @alpha is :exact(given) { given } else { C.zero }
+  spec should_keep = @alpha.is_exactly(alpha) and all_keep(layers, alpha)
+
+  claim if should_keep { result.alpha.is_exactly(alpha) }
+
   var picture = self, steps: List<Step<C>> = [:add_layers(layers)]
   while steps.pop() is some(step) {
+    invariant if should_keep { will_keep(steps, picture.alpha.is_exactly(alpha), alpha) }
+
+    proof having_it_is_no_worse(steps, alpha)
     match step {
       :add_layers(pending) => {
         layer = pending.first() else continue
@@ -132,4 +143,43 @@ fn Picture.under(self, layers: [Layer<C>]) -> Picture<C> {
 // Takes the picture with the layer at full strength.
 inline fn Opened.close(self, laid: Picture<C>) -> Picture<C> {
   @beneath.toward(laid, @opacity, @mask)
+}
+
+// The rest of this file is for the claims.
+
+// Whether each layer that acts on a picture with this alpha is source-atop, or else is source-over
+// and the picture is opaque.
+spec fn all_keep<C: Channel>(layers: [Layer<C>], alpha: C) -> Bool {
+  every layer in layers {
+    match layer.content {
+      :source(source) => source.operator.keeps(alpha)
+      :pass_through(inner) => all_keep(inner, alpha)
+    }
+  }
+}
+
+// Whether the picture will have this alpha once the steps are done, given whether it has it now.
+spec fn will_keep<C: Channel>(steps: [Step<C>], has_it: Bool, alpha: C) -> Bool {
+  step = steps.last() else return has_it
+  before = steps[..steps.size - 1]
+  will_keep(before, false, alpha) or (step.keeps(has_it, alpha) and will_keep(before, true, alpha))
+}
+
+// The steps that come before a `lay_down` only make its source, and so can't matter to it.
+spec fn Step.keeps(self, has_it: Bool, alpha: C) -> Bool {
+  match self {
+    :add_layers(layers) => has_it and all_keep(layers, alpha)
+    :add_clipped(_) | :start_on(_) => false
+    :lay_down(opened, _, operator) =>
+      opened.beneath.alpha.is_exactly(alpha) and operator.keeps(alpha)
+    :end_pass_through(opened) => has_it and opened.beneath.alpha.is_exactly(alpha)
+  }
+}
+
+spec fn Operator.keeps<C: Channel>(self, alpha: C) -> Bool {
+  self is :source_atop or (self is :source_over and alpha == C.full)
+}
+
+proof fn having_it_is_no_worse<C: Channel>(steps: [Step<C>], alpha: C) {
+  claim if will_keep(steps, false, alpha) { will_keep(steps, true, alpha) }
 }

@@ -36,7 +36,7 @@ inline fn Alpha.area(self) -> Precise {
   }
 }
 
-inline fn Alpha.is_opaque(self) -> Bool { self is :exact(alpha) and alpha == C.full }
+inline fn Alpha.is_exactly(self, wanted: C) -> Bool { self is :exact(alpha) and alpha == wanted }
 
 fn Alpha.rounded(self) -> C {
   match self {
@@ -70,7 +70,10 @@ fn Picture.premultiplied(self) -> Premultiplied<C> {
 
 fn Picture.straight(self) -> Straight<C> {
   alpha = @alpha.rounded()
-  if alpha == C.zero { return Premultiplied<C>.transparent().straight() }
+  if alpha == C.zero {
+    return Straight { red: alpha, green: alpha, blue: alpha, alpha }
+  }
+
   [red, green, blue] = arrays.map(@levels, level => nearest_to_float<C>(level.high))
   Straight { red, green, blue, alpha }
 }
@@ -93,6 +96,11 @@ inline fn Patch.add(edit self, other: Patch) {
 // Does what `Premultiplied.blend` does, by adding up the parts of the pixel that the operator
 // keeps.
 fn Picture.blend(self, backdrop: Picture<C>, mode: Mode, operator: Operator) -> Picture<C> {
+  claim if operator is :source_atop { identical(result.alpha, backdrop.alpha) }
+  claim if operator is :source_over and backdrop.alpha.is_exactly(C.full) {
+    result.alpha.is_exactly(C.full)
+  }
+
   (top, bottom) = (@alpha.area(), backdrop.alpha.area())
   if top == precise.zero and not operator.is_masking() { return backdrop }
 
@@ -115,8 +123,12 @@ fn Picture.blend(self, backdrop: Picture<C>, mode: Mode, operator: Operator) -> 
     for edit level in kept.levels { level = min(level.times(kept.area), level_of(C.full)) }
   }
 
-  giver = operator.alpha_giver(self, backdrop, @alpha.is_opaque(), backdrop.alpha.is_opaque())
-    else return Picture { levels: kept.levels, alpha: Alpha<C>.covering(kept.area) }
+  giver = operator.alpha_giver(
+    self,
+    backdrop,
+    @alpha.is_exactly(C.full),
+    backdrop.alpha.is_exactly(C.full),
+  ) else return Picture { levels: kept.levels, alpha: Alpha<C>.covering(kept.area) }
 
   // If every part underflowed, the giver's is the only colour that's left.
   if kept.area == precise.zero { giver } else { Picture { ..giver, levels: kept.levels } }
@@ -134,6 +146,10 @@ inline fn Share.area(self, own: Precise, other: Precise) -> Precise {
 
 // Moves from this picture, which is without a layer, toward the one that has it, by its strength.
 fn Picture.toward(self, target: Picture<C>, opacity: C, mask: C) -> Picture<C> {
+  claim every kept: C {
+    if @alpha.is_exactly(kept) and target.alpha.is_exactly(kept) { result.alpha.is_exactly(kept) }
+  }
+
   if opacity == C.full and mask == C.full { return target }
 
   strength = fraction_of(opacity).times(fraction_of(mask))

@@ -1,7 +1,8 @@
 // A generic function's claims are only proved for the types that it's used with. So this file uses
 // every function with each supplied channel type. The package's users can't import it.
 import ./composite {
-  Arithmetic, Channel, Mode, Operator, Premultiplied, Straight, Tone, rounded_quotient,
+  Arithmetic, Channel, Layer, Mode, Operator, Premultiplied, Straight, Tone, flatten,
+  flatten_straight, rounded_quotient,
 }
 
 part laws/alphas, laws/floats, laws/modes, laws/soft_light, laws/stacks
@@ -79,6 +80,8 @@ fn use_everything<C: Channel>(inputs: Inputs<C>) {
   _ = source.over(backdrop)
   _ = source.composite(backdrop, operator)
   _ = source.blend(backdrop, mode, operator)
+  _ = flatten([Layer<C>(:straight(paint))], backdrop)
+  _ = flatten_straight([Layer<C>(:straight(paint))], backdrop)
 }
 
 // This holds of every colour that exists, and so of every result.

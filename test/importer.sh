@@ -41,3 +41,20 @@ fn main() {
 }
 END
 stet prove --thorough
+
+# The same goes for a program that flattens layers, and relies on their keeping an alpha.
+cat > src/main.stet <<'END'
+import local/composite { Channel, Layer, Premultiplied, flatten }
+
+fn tint<C: Channel>(group: [Layer<C>], scan: Premultiplied<C>) -> Premultiplied<C> {
+  claim result.alpha == scan.alpha
+
+  flatten([Layer<C>(:isolated(group), mode: :multiply, operator: :source_atop)], scan)
+}
+
+fn main() {
+  _ = tint([], Premultiplied<u8>.transparent())
+  _ = tint([], Premultiplied<F32>.transparent())
+}
+END
+stet prove --thorough
