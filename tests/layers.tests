@@ -136,6 +136,15 @@ test "an opacity or a mask that's out of range panics, even if the other is zero
   }
 }
 
+test "changing a layer's mask to one that's out of range panics" {
+  sim.allow_panics(1)
+  expect tasks.isolated(() => {
+    var layer = Layer(:premultiplied(film))
+    layer.mask = percent(100.5)
+    flatten([layer], film)
+  }) fails _
+}
+
 test "10,000 layers are flattened in 16 bits" {
   veil = Layer(:straight(Straight<u16> { red: 0, green: 0, blue: 0, alpha: 1 }))
   expect flatten(List.filled(10_000, veil), grey<u16>(65_535)) == grey<u16>(56_261)
