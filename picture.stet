@@ -2,8 +2,6 @@
 
 part of composite
 
-import arrays
-
 // The colour is straight, so that white and black stay exact whatever happens to the alpha.
 type Picture<C: Channel> { levels: Levels, alpha: Alpha<C> }
 
@@ -50,22 +48,29 @@ inline fn Straight.picture(self) -> Picture<C> {
 }
 
 inline fn Premultiplied.picture(self) -> Picture<C> {
-  levels = arrays.map([@red, @green, @blue], channel => {
-    if @alpha == C.full { return level_of(channel) }
-    fraction_of(channel, @alpha).times(level_of(C.full))
-  })
-
+  levels = [straightened(@red, @alpha), straightened(@green, @alpha), straightened(@blue, @alpha)]
   Picture { levels, alpha: :exact(@alpha) }
+}
+
+inline fn straightened<C: Channel>(channel: C, alpha: C) -> Precise {
+  if alpha == C.full { return level_of(channel) }
+  fraction_of(channel, alpha).times(level_of(C.full))
 }
 
 fn Picture.premultiplied(self) -> Premultiplied<C> {
   (alpha, area) = (@alpha.rounded(), @alpha.area())
-  [red, green, blue] = arrays.map(@levels, level => {
-    if level.high >= level_of(C.full).high { return alpha }
-    min(nearest_to_float<C>(level.times(area).high), alpha)
-  })
+  Premultiplied {
+    red: round_level(@levels[0], area, alpha),
+    green: round_level(@levels[1], area, alpha),
+    blue: round_level(@levels[2], area, alpha),
+    alpha,
+  }
+}
 
-  Premultiplied { red, green, blue, alpha }
+// Premultiplies a level by the area, which rounds to `alpha`. White comes out as exactly that.
+inline fn round_level<C: Channel>(level: Precise, area: Precise, alpha: C) -> C {
+  if level.high >= level_of(C.full).high { return alpha }
+  min(nearest_to_float<C>(level.times(area).high), alpha)
 }
 
 fn Picture.straight(self) -> Straight<C> {
@@ -74,8 +79,12 @@ fn Picture.straight(self) -> Straight<C> {
     return Straight { red: alpha, green: alpha, blue: alpha, alpha }
   }
 
-  [red, green, blue] = arrays.map(@levels, level => nearest_to_float<C>(level.high))
-  Straight { red, green, blue, alpha }
+  Straight {
+    red: nearest_to_float<C>(@levels[0].high),
+    green: nearest_to_float<C>(@levels[1].high),
+    blue: nearest_to_float<C>(@levels[2].high),
+    alpha,
+  }
 }
 
 // Some of a pixel's area, and its average colour.
@@ -93,8 +102,7 @@ inline fn Patch.add(edit self, other: Patch) {
   @area = area
 }
 
-// Does what `Premultiplied.blend` does, by adding up the parts of the pixel that the operator
-// keeps.
+// Does as `Premultiplied.blend` does, by adding up the parts of the pixel that the operator keeps.
 fn Picture.blend(self, backdrop: Picture<C>, mode: Mode, operator: Operator) -> Picture<C> {
   claim if operator is :source_atop { identical(result.alpha, backdrop.alpha) }
   claim if operator is :source_over and backdrop.alpha.is_exactly(C.full) {
