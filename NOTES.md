@@ -1,7 +1,11 @@
 # Notes
 
 ## Open questions
-None.
+- Is it enough that rule 15 holds until an error has been magnified about 1e20 times in 24 bits, or
+  1e25 in bytes? That's two of the strongest dodges or burns in a row, or ten in bytes, on a value
+  that's between steps. Past that, white can miss the thousandth of a step that's spared. No fixed
+  precision avoids this, and exact fractions would be far too slow. With a `widen` that rounds, as
+  dividing by 255 does, the error starts 1e15 times larger.
 
 ## Rules that must always hold
 1. Laying a fully transparent colour over another changes nothing, in any blend mode. Only the
@@ -48,12 +52,9 @@ None.
 - A mode has no effect with an operator that doesn't show the source where the two overlap.
 - Modes that mix the channels together (hue, saturation, colour and luminosity) are left out, since
   they assume a colour space.
-- A layer's strength is its opacity times its mask. Each premultiplied channel, and alpha, moves that
-  fraction of the way from the picture without the layer to the picture with it at full strength.
-- An isolated group is flattened on a transparent backdrop, and is then a colour. A pass-through
-  group's layers act on what's beneath it.
-- Clipped layers are laid on their carrier's colour in order, by source-atop, before the carrier's
-  own mode, operator and strength apply.
-- In a stack with integer channels, colour burn may spare what's within a thousandth of a step of
-  white, and colour dodge what's that near black.
-- A stack may have 10,000 layers, and groups that are nested 1,000 deep.
+- An empty isolated group is a transparent colour, so with a masking operator it erases.
+- In a stack, a difference that's under 1e-20 of what was subtracted counts as zero, even in a float.
+- For a stack's burn and dodge, "a thousandth of a step" is of the straight colour. A channel counts
+  as an integer if 1e-30 of its full rounds to zero, so a user's 16-bit float does too.
+- In a stack, if an integer's steps widen to fractions, a burn or a dodge that's within 5e-16 of full
+  of clipping does clip.

@@ -28,6 +28,7 @@ fn main() {
 | `source.composite(backdrop, operator)` | Combines them by a Porter-Duff operator. |
 | `source.blend(backdrop, mode)` | Blends them. A third argument chooses an operator other than `:source_over`. |
 | `colour.faded(opacity)` | Applies a layer's opacity or a mask's coverage. |
+| `flatten(layers, backdrop)`, `flatten_straight(layers, backdrop)` | Lays a stack of layers on a premultiplied backdrop, and rounds once. |
 | `Premultiplied<u8>.transparent()` | An empty pixel. |
 | `Straight.checked(r, g, b, a)`, `Premultiplied.checked(r, g, b, a)` | Makes a colour from outside data, or returns none if it's invalid. |
 
@@ -63,7 +64,69 @@ and a white channel comes out as exactly its alpha.
 
 **Groups:** source-over layers can be flattened in any grouping, but each `over` rounds, and that
 adds up. In `u8`, 48 black layers of alpha 1 over a grey of 127 give 127 one at a time, and 103 as a
-group, where the exact answer is 105. So flatten a deep stack in `u16` or a float.
+group, where the exact answer is 105. So give a deep stack to `flatten`.
+
+## Stacks of layers
+`flatten` takes the layers at one pixel, bottom first. It answers premultiplied, and
+`flatten_straight` answers straight. 10,000 layers work, and so do groups nested 1,000 deep.
+
+```stet
+import local/composite { Clipped, Layer, Paint, Premultiplied, Straight, flatten }
+
+fn paint(red: u8, green: u8, blue: u8, alpha: u8) -> Paint<u8> {
+  :straight(Straight { red, green, blue, alpha })
+}
+
+fn main() {
+  shading = Clipped(paint(128, 128, 128, 255), mode: :multiply)
+  figure = Layer(paint(255, 200, 0, 102), clipped: [shading])
+  highlight = Layer(paint(255, 255, 255, 60), mode: :screen)
+  layers = [
+    Layer(paint(0, 120, 255, 255), mask: 64),
+    Layer<u8>(:isolated([figure, highlight]), opacity: 204),
+  ]
+
+  paper = Premultiplied<u8> { red: 255, green: 255, blue: 255, alpha: 255 }
+  pixel = flatten(layers, paper)
+  Console.print("{pixel}")  // Premultiplied { red: 188, green: 198, blue: 193, alpha: 255 }
+}
+```
+
+| Call | What it makes |
+|-|-|
+| `Layer(paint, opacity, mask, mode, operator, clipped)` | A layer that shows a paint. |
+| `Layer.pass_through(layers, opacity, mask)` | A group whose layers act directly on what's beneath it. |
+| `Clipped(paint, opacity, mask, mode)` | A layer for another's `clipped` list. |
+
+A paint is `:straight(colour)`, `:premultiplied(colour)` or `:isolated(layers)`, which is a group
+that's flattened on a transparent backdrop and then treated as a colour. The arguments after the
+first can be left out, and are then full, `:normal`, `:source_over` or empty. A setting that isn't
+listed doesn't compile, and an opacity or a mask that's out of range panics. Write `Layer<u8>(…)` if
+nothing else gives the channel type. The fields are public, so you can build a stack once, and
+change its colours and masks for each pixel.
+
+**Strength** is a layer's opacity times its mask. Each premultiplied channel, and alpha, moves that
+fraction of the way from the picture without the layer to the picture with it at full strength. So a
+masking operator erases only where its mask lets it, and a layer of zero strength does nothing.
+
+**Clipped layers** are laid on their carrier's paint in order, by source-atop. The result is then
+laid down with the carrier's mode, operator and strength. So they never change the answer's alpha.
+
+**Rounding:** the answer is rounded to the channel type once. Until then, the work has about 32
+digits, which takes several times as long as laying each layer by hand. With integer channels of up
+to 24 bits, and up to 10,000 normal, multiply or screen layers, a premultiplied answer is within
+0.501 of a step of exact. A straight answer whose alpha rounds to zero is transparent black. The
+exact alphas above are exact in a stack too, and at any strength if they're the backdrop's.
+
+**Some modes can magnify an error** in what's beneath them, and that multiplies from layer to layer.
+- `colour_dodge` divides it by 1 minus the source, and `colour_burn` by the source. So one layer can
+  multiply it by the number of steps in a channel, or by more in a float.
+- Under a white dodge or a black burn, any error can become the whole range. So in an integer channel
+  of any kind, a dodge takes what's within a thousandth of a step of black for black, and a burn
+  does the same for white. Floats aren't spared.
+- `overlay` and `hard_light` can double it, and `soft_light` can multiply it by four.
+- `difference` and `exclusion` don't enlarge it, but add that of a source that's a group, as `plus`
+  does. A difference can be small beside its error.
 
 ## Your own channel type
 Give its zero, its full value, and the way to and from a `Wide` type that does its arithmetic. `Int`
@@ -72,7 +135,8 @@ supplied too, and suits one from 1 to 1e70. A channel that's above its limit doe
 nor does one whose full widens to less than 1, in any arithmetic.
 
 For other arithmetic, make a distinct number that is `Arithmetic`, as tests/own_channels.tests does.
-If that has a limit, give it an `objection_as_full`.
+If that has a limit, give it an `objection_as_full`. `flatten` has to search for each channel of its
+answer, unless you give it a `quotient_to_round` too.
 
 If the channel is itself an `F64`, and its full isn't a power of two, fading and compositing can
 change a last digit that would otherwise be exact, though never one of the exact alphas above. So
@@ -105,13 +169,14 @@ fn main() {
 ```
 
 ## The demo
-It draws a chart of every mode and operator. bench/main.stet, built the same way, times each mode.
+It draws a chart of every mode and operator. bench/main.stet, built the same way, times each mode,
+and a stack of 30 layers.
 
     stet build demo/main.stet -o tmp/demo && tmp/demo > tmp/chart.ppm
 
 ## What's proved
-The laws are in proved.stet and laws/. They're proved for the four supplied types, and for two such
-as a user would write: integers that use `Int`, whose fulls are 2^20 and 2^24.
+The laws are in proved.stet and laws/, and a stack's are in layers.stet. They're proved for the four
+supplied types, and for two such as a user would write: integers that use `Int`, whose fulls are 2^20 and 2^24.
 
 For all six:
 - A fully transparent source leaves the backdrop unchanged in every mode. With a masking operator,
@@ -126,6 +191,8 @@ For all six:
 - The exact alphas are exact, except for one case that's only tested: that `source_over` leaves an
   opaque `F32` or `F64` backdrop opaque. For a user's `F64` channel from 0 to 255, they're all
   proved of `composite` and `faded`.
+- Flattening keeps the backdrop's alpha exactly if each layer that acts on it is source-atop, or is
+  source-over and the backdrop is opaque. That's at any strength, and through pass-through groups.
 
 For the four integer types:
 - Both conversions, `faded`, `over`, `composite` and `blend` give the nearest step to their formula,
@@ -144,7 +211,8 @@ For `F32` and `F64`:
   the formula underflows to nothing, the result is the colour whose alpha is kept.
 
 To rely on there being no panic, write `claim never panics` on your own function that calls the
-package. test/importer.sh checks that this is proved for each supplied type.
+package. test/importer.sh checks that this is proved for each supplied type. It can't be for a call
+that flattens a stack.
 
 ## What's only tested, or checked at run time
 - That an integer's halves go up is tested. The proofs allow either way.
@@ -161,6 +229,13 @@ package. test/importer.sh checks that this is proved for each supplied type.
     result that only just clips in those two modes or in `plus`.
   - In a stack of up to 64 layers, grouped in any way, each `over` adds at most 1.2e-7 of the
     stack's alpha for `F32`, and 1e-15 for `F64`.
+- Everything else about stacks is tested, for supplied and users' channels.
+  - Their answers are compared with exact fractions, in every mode and operator, and with a model in
+    `F64` for 10,000 layers. test/sizes.stet flattens the largest in a built program.
+  - Layers of zero strength and transparent ones change nothing, clipped ones never change the
+    alpha, white and black stay so, and nothing panics. That's for floats of every size too.
+  - An opacity's or a mask's range is checked whenever a layer is made or changed. test/misuse.sh
+    checks that a setting which a layer can't have doesn't compile.
 - The compiler keeps straight and premultiplied colours apart. test/misuse.sh checks that it refuses
   to mix them in a call, a list, a comparison or a record. Nothing can tell if you copy channels
   from one to the other by hand.
