@@ -53,8 +53,8 @@
 - Modes that mix the channels together (hue, saturation, colour and luminosity) are left out, since
   they assume a colour space.
 - An empty isolated group is a transparent colour, so with a masking operator it erases.
-- In a stack, a difference that's under 1e-20 of what was subtracted counts as zero, even in a float.
+- In a stack, a difference under 1e-20 of what was subtracted counts as zero, even in a float.
 - For a stack's burn and dodge, "a thousandth of a step" is of the straight colour. A channel counts
   as an integer if 1e-30 of its full rounds to zero, so a user's 16-bit float does too.
-- In a stack, if an integer's steps widen to fractions, a burn or a dodge that's within 5e-16 of full
-  of clipping does clip.
+- In a stack, if an integer's steps widen to fractions, a burn or a dodge clips if it would with
+  a backdrop that's 4.5e-16 of full further on.

@@ -101,8 +101,8 @@ fn main() {
 A paint is `:straight(colour)`, `:premultiplied(colour)` or `:isolated(layers)`, which is a group
 that's flattened on a transparent backdrop and then treated as a colour. The arguments after the
 first can be left out, and are then full, `:normal`, `:source_over` or empty. A setting that isn't
-listed doesn't compile, and an opacity or a mask that's out of range panics. Write `Layer<u8>(…)` if
-nothing else gives the channel type. The fields are public, so you can build a stack once, and
+listed doesn't compile, and an opacity or a mask that's out of range panics. Write `Layer<u8>(…)`
+if nothing else gives the channel type. The fields are public, so you can build a stack once, and
 change its colours and masks for each pixel.
 
 **Strength** is a layer's opacity times its mask. Each premultiplied channel, and alpha, moves that
@@ -116,14 +116,14 @@ laid down with the carrier's mode, operator and strength. So they never change t
 digits, which takes several times as long as laying each layer by hand. With integer channels of up
 to 24 bits, and up to 10,000 normal, multiply or screen layers, a premultiplied answer is within
 0.501 of a step of exact. A straight answer whose alpha rounds to zero is transparent black. The
-exact alphas above are exact in a stack too, and at any strength if they're the backdrop's.
+exact alphas above are exact for a layer at full strength, and the backdrop's are at any strength.
 
 **Some modes can magnify an error** in what's beneath them, and that multiplies from layer to layer.
 - `colour_dodge` divides it by 1 minus the source, and `colour_burn` by the source. So one layer can
   multiply it by the number of steps in a channel, or by more in a float.
-- Under a white dodge or a black burn, any error can become the whole range. So in an integer channel
-  of any kind, a dodge takes what's within a thousandth of a step of black for black, and a burn
-  does the same for white. Floats aren't spared.
+- Under a white dodge or a black burn, any error can become the whole range. So with integer
+  channels, a dodge takes what's within a thousandth of a step of black for black, and a burn does
+  the same for white. Floats aren't spared.
 - `overlay` and `hard_light` can double it, and `soft_light` can multiply it by four.
 - `difference` and `exclusion` don't enlarge it, but add that of a source that's a group, as `plus`
   does. A difference can be small beside its error.
@@ -176,7 +176,8 @@ and a stack of 30 layers.
 
 ## What's proved
 The laws are in proved.stet and laws/, and a stack's are in layers.stet. They're proved for the four
-supplied types, and for two such as a user would write: integers that use `Int`, whose fulls are 2^20 and 2^24.
+supplied types, and for two such as a user would write: integers that use `Int`, whose fulls are
+2^20 and 2^24.
 
 For all six:
 - A fully transparent source leaves the backdrop unchanged in every mode. With a masking operator,
@@ -211,8 +212,8 @@ For `F32` and `F64`:
   the formula underflows to nothing, the result is the colour whose alpha is kept.
 
 To rely on there being no panic, write `claim never panics` on your own function that calls the
-package. test/importer.sh checks that this is proved for each supplied type. It can't be for a call
-that flattens a stack.
+package. test/importer.sh checks that this is proved for each supplied type. That leaves out
+flattening a stack, which is only tested not to panic.
 
 ## What's only tested, or checked at run time
 - That an integer's halves go up is tested. The proofs allow either way.
