@@ -1,11 +1,9 @@
 # Notes
 
 ## Open questions
-- Is it enough that rule 15 holds until an error has been magnified about 1e20 times in 24 bits, or
-  1e25 in bytes? That's two of the strongest dodges or burns in a row, or ten in bytes, on a value
-  that's between steps. Past that, white can miss the thousandth of a step that's spared. No fixed
-  precision avoids this, and exact fractions would be far too slow. With a `widen` that rounds, as
-  dividing by 255 does, the error starts 1e15 times larger.
+- Should a translucent premultiplied white be dithered? The rule for dither would take one that's
+  100.6 in bytes to a red of 100 and an alpha of 101, which is a grey, and rule 8 forbids that. So
+  for now a channel that equals its alpha goes wherever the alpha does, at any threshold.
 
 ## Rules that must always hold
 1. Laying a fully transparent colour over another changes nothing, in any blend mode. Only the
@@ -17,8 +15,8 @@
 5. Each operator and mode gives the colour that its standard formula does, up to rounding, and
    fading multiplies every channel by the opacity. A faint float is as precise as a bright one,
    short of underflow and of the modes that subtract.
-6. Converting loses only what it must: nothing when opaque, some precision at low alpha, and all
-   colour at zero.
+6. Converting between straight and premultiplied loses only what it must: nothing when opaque, some
+   precision at low alpha, and all colour at zero.
 7. No valid colour is refused, or makes the package crash.
 8. Rounding never turns white or black into a grey, which a later colour burn or dodge would take to
    the other extreme. The exceptions are underflow, and a float that only just clips.
@@ -35,8 +33,12 @@
 14. A stack is rounded to its channel type once, at the end. Until then, the work is at least as
     accurate as 64-bit floats.
 15. In a stack with integer channels, what the formulas make exactly white or black is still that
-    for a later burn or dodge.
+    for a later burn or dodge, up to the limit on magnifying that README.md gives.
 16. A setting that a layer can't have is never ignored.
+17. A channel that's converted to an integer of up to 32 bits is less than one step from its exact
+    value, at any threshold.
+18. Bytes that are converted to any supplied type and back are unchanged, at any threshold.
+19. Converting to another channel type takes zero to exactly zero, and full to exactly full.
 
 ## Other rules
 - A mode that's paired with a masking operator erases where the source is transparent.
@@ -58,3 +60,5 @@
   as an integer if 1e-30 of its full rounds to zero, so a user's 16-bit float does too.
 - In a stack, if an integer's steps widen to fractions, a burn or a dodge clips if it would with
   a backdrop that's 4.5e-16 of full further on.
+- Converting takes a channel's value from its `widen`. If that rounds, as dividing by 100 does, a
+  step that should be exactly on a half or a threshold can just miss it, and go either way.
