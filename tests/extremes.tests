@@ -6,10 +6,10 @@ import ./own_channels { Deep, TwentyFourBit, Video }
 import ./rounding { Steps }
 
 // An integer with n steps that widens to a full of 1, so that widening it rounds.
-data Unit<n> { count: Int }
+pub data Unit<n> { count: Int }
 Unit is Ordered
 
-Unit<n> is Channel {
+pub Unit<n> is Channel {
   Wide = F64
   zero = Unit<n> { count: 0 }
   full = Unit<n> { count: n }
@@ -19,7 +19,7 @@ Unit<n> is Channel {
   }
 }
 
-Unit<n> is Drawn {
+pub Unit<n> is Drawn {
   steps = n
   fn at(position: F64) -> Unit<n> { Unit<n> { count: Int(position) } }
 }
