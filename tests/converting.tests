@@ -58,9 +58,13 @@ fn expect_bytes_survive<C: Channel>(byte: u8) {
   colour = premultiplied<u8>(byte, 0, byte / 2, byte)
   expect paint.converted<C>().converted<u8>() == paint
   expect colour.converted<C>().converted<u8>() == colour
+  for threshold in [0.0, 1e-9, 0.5, 1.0 - 1e-9, 1.0] {
+    expect paint.converted<C>().dithered(threshold) == paint
+    expect colour.converted<C>().dithered(threshold) == colour
+  }
 }
 
-test "every byte survives being converted to a supplied type and back" {
+test "every byte survives being converted to a supplied type and back, with or without dither" {
   for byte in 0..=255 {
     expect_bytes_survive<u8>(u8(byte))
     expect_bytes_survive<u16>(u8(byte))
