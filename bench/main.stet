@@ -1,5 +1,5 @@
-// Times each blend mode on a layer of a million random pixels, and then a stack of 30 layers,
-// for each supplied channel type.
+// Times each blend mode on a layer of a million random pixels, then a stack of 30 layers, and then
+// converting, for each supplied channel type.
 import composite { Channel, Clipped, Layer, Mode, Paint, Premultiplied, Straight, flatten }
 import random { Rng }
 
@@ -62,9 +62,21 @@ fn time_stack<C: Channel>(name: Str, channel: fn(Int) -> C) {
   report("{name} stack of 30 layers", Clock.monotonic() - start, canvas)
 }
 
+fn time_converting<C: Channel>(name: Str, channel: fn(Int) -> C) {
+  layer = random_layer(1, channel)
+  var bytes = List.filled(pixel_count, Premultiplied<u8>.transparent()), start = Clock.monotonic()
+  for i in 0..pixel_count { bytes[i] = layer[i].converted<u8>() }
+  report("{name} converted to bytes", Clock.monotonic() - start, bytes)
+
+  start = Clock.monotonic()
+  for i in 0..pixel_count { bytes[i] = layer[i].dithered((F64(i % 64) + 0.5) / 64.0) }
+  report("{name} dithered to bytes", Clock.monotonic() - start, bytes)
+}
+
 fn time_all<C: Channel>(name: Str, channel: fn(Int) -> C) {
   time_modes(name, channel)
   time_stack(name, channel)
+  time_converting(name, channel)
 }
 
 fn main() {
