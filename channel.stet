@@ -167,7 +167,7 @@ pub inline fn rounded_quotient(numerator: Int, denominator: Int) -> Int {
 }
 
 // The channel whose `widen()` is nearest to a float.
-inline fn nearest_to_float<C: Channel>(value: F64) -> C {
+internal inline fn nearest_to_float<C: Channel>(value: F64) -> C {
   if value <= 0.0 { return C.zero }
   if value >= F64(C.full.widen()) { return C.full }
   (numerator, denominator) = C.Wide.quotient_to_round(value) else return search_for<C>(value)

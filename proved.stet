@@ -1,11 +1,11 @@
 // A generic function's claims are only proved for the types that it's used with. So this file uses
 // every function with each supplied channel type. The package's users can't import it.
 import ./composite {
-  Arithmetic, Channel, Layer, Mode, Operator, Premultiplied, Straight, Tone, flatten,
-  flatten_straight, rounded_quotient,
+  Arithmetic, Channel, Layer, Mode, Operator, Premultiplied, Straight, Tone, convert, dither,
+  flatten, flatten_straight, nearest_to_float, rescaled, rounded_quotient,
 }
 
-part laws/alphas, laws/floats, laws/modes, laws/soft_light, laws/stacks
+part laws/alphas, laws/converting, laws/floats, laws/modes, laws/soft_light, laws/stacks
 
 // Any arguments at all.
 pub data Inputs<C: Channel> {

@@ -42,7 +42,39 @@ fn main() {
 END
 stet prove --thorough
 
-# The same goes for a program that flattens layers, and relies on their keeping an alpha.
+# The same goes for a program that converts between the supplied types.
+cat > src/main.stet <<'END'
+import local/composite { Channel, Premultiplied }
+
+fn save<From: Channel, To: Channel>(canvas: Premultiplied<From>, threshold: F64) {
+  require 0.0 <= threshold <= 1.0
+
+  claim never panics
+
+  _ = canvas.converted<To>().dithered(threshold)
+  _ = canvas.straight().converted<To>().dithered(threshold)
+}
+
+fn save_from<C: Channel>(threshold: F64) {
+  canvas = Premultiplied<C>.transparent()
+  save<C, u8>(canvas, threshold)
+  save<C, u16>(canvas, threshold)
+  save<C, F32>(canvas, threshold)
+  save<C, F64>(canvas, threshold)
+}
+
+fn main() {
+  for threshold in [0.0, 0.5, 1.0] {
+    save_from<u8>(threshold)
+    save_from<u16>(threshold)
+    save_from<F32>(threshold)
+    save_from<F64>(threshold)
+  }
+}
+END
+stet prove --thorough
+
+# And for one that flattens layers, and relies on their keeping an alpha.
 cat > src/main.stet <<'END'
 import local/composite { Channel, Layer, Premultiplied, flatten }
 
@@ -55,6 +87,35 @@ fn tint<C: Channel>(group: [Layer<C>], scan: Premultiplied<C>) -> Premultiplied<
 fn main() {
   _ = tint([], Premultiplied<u8>.transparent())
   _ = tint([], Premultiplied<F32>.transparent())
+}
+END
+stet prove --thorough
+
+# The claims about converting can't be proved for every user's channel. That mustn't stop a program
+# which has one from proving claims of its own.
+cat > src/main.stet <<'END'
+import local/composite { Channel, Premultiplied, Straight }
+
+type Vast = distinct F64
+
+Vast is Channel {
+  Wide = F64
+  zero = 0.0
+  full = 1e70
+  fn widen(self) -> F64 { F64(self) }
+  fn nearest(numerator: F64, denominator: F64) -> Vast { Vast(numerator / denominator) }
+}
+
+fn saved(colour: Premultiplied<Vast>) -> Premultiplied<u16> {
+  claim result.red <= result.alpha
+
+  colour.converted<u16>()
+}
+
+fn main() {
+  paint = Straight<u8> { red: 51, green: 102, blue: 255, alpha: 204 }.converted<Vast>()
+  _ = (paint.dithered(0.5), paint.premultiplied().dithered(0.5))
+  _ = (paint.converted<u16>(), saved(paint.premultiplied()))
 }
 END
 stet prove --thorough
