@@ -86,6 +86,7 @@ fn converting_rounds_to_nearest<From: Channel, To: Channel of Int>(
   claim steps_off(colour.blue, new.blue) <= 0.500_001
   claim steps_off(colour.alpha, new.alpha) <= 0.500_001
 
+  // Each channel is converted by itself, and a premultiplied one is then limited to its alpha.
   proof converted_channel<From, To>(paint.red)
   proof converted_channel<From, To>(paint.green)
   proof converted_channel<From, To>(paint.blue)
@@ -105,8 +106,6 @@ proof fn converted_channel<From: Channel, To: Channel of Int>(channel: From) {
   claim steps_off(channel, convert<From, To>(channel)) <= 0.500_000_1
 
   spec level = rescaled<From, To>(channel).high
-  prove (level - in_steps<From, To>(channel)).abs() <= 1e-9
-  prove 0.0 <= in_steps<From, To>(channel) <= F64(To.full.widen()) + 1e-9
   rounded_float<To>(level)
   if channel == From.zero or channel == From.full { return }
   prove convert<From, To>(channel) == nearest_to_float<To>(level)
@@ -121,9 +120,7 @@ proof fn rounded_float<C: Channel of Int>(value: F64) {
   spec (low, high) = (Int((value + value).floor()), Int((value + value).ceil()))
   spec step = nearest_to_float<C>(value).widen()
   prove low <= high <= low + 1
-  prove step == (low + high + 2) / 4
   prove 2 * step - 1 <= low and high <= 2 * step + 1
-  prove F64(low) <= value + value <= F64(high)
 }
 
 // Limiting a channel to its alpha takes it no further off than the alpha is.
@@ -187,8 +184,6 @@ proof fn only_byte_near<C: Channel>(channel: C, exact: u8, byte: u8) {
   require steps_off(channel, exact) <= 0.000_1, steps_off(channel, byte) <= 0.999_1
 
   claim byte == exact
-
-  prove (F64(byte) - F64(exact)).abs() <= 0.999_3
 }
 
 fn dithering_keeps_alpha_and_white<C: Channel>(
