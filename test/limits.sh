@@ -100,6 +100,7 @@ for make in \
   'Premultiplied<Own>.transparent()' \
   'Premultiplied { red: full, green: full, blue: full, alpha: full }' \
   'Straight { red: full, green: full, blue: full, alpha: full }' \
+  'Premultiplied<u8>.transparent().converted<Own>()' \
   'Premultiplied.checked(full, full, full, full)' \
   'Straight.checked(full, full, full, full)'
 do
