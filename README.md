@@ -124,6 +124,10 @@ exact alphas above are exact for a layer at full strength, and the backdrop's ar
 - Under a white dodge or a black burn, any error can become the whole range. So with integer
   channels, a dodge takes what's within a thousandth of a step of black for black, and a burn does
   the same for white. Floats aren't spared.
+- So what should be exactly white or black is still that until an error has been magnified about
+  1e20 times in 24 bits, or 1e25 times in bytes. That's two of the strongest dodges or burns in a
+  row, or ten in bytes, on a value that's between steps. Past that, it can miss the thousandth of a
+  step. With a `widen` that rounds, as dividing by 255 does, the error starts 1e15 times larger.
 - `overlay` and `hard_light` can double it, and `soft_light` can multiply it by four.
 - `difference` and `exclusion` don't enlarge it, but add that of a source that's a group, as `plus`
   does. A difference can be small beside its error.

@@ -85,6 +85,22 @@ test "white is still white after its error has been magnified twice" {
   }
 }
 
+// The grey is always some sevenths of a step past a byte. Each difference leaves just those, and
+// each dodge multiplies them by 255, along with their error.
+test "black is still black after ten of the strongest dodges in bytes" {
+  var sevenths = 255 * each(1..7)
+  var greys: List<(F64, Mode)> = [(248.0, :colour_dodge)]
+  backdrop = F64(sevenths / 255)
+  for _ in 0..10 {
+    greys.extend([(F64(sevenths / 7), :difference), (254.0, :colour_dodge)])
+    sevenths = sevenths % 7 * 255
+  }
+
+  // Multiplying by 252 makes it a whole number of steps, which the difference then cancels.
+  greys.extend([(252.0, :multiply), (F64(sevenths / 255 * 36), :difference)])
+  expect stacked<u8>(backdrop, greys + [(255.0, :colour_dodge)]) == grey<u8>(0.0)
+}
+
 // The multiplies leave a grey that's 1 / full of a step above black, and the screens one as far
 // below white.
 fn is_spared<C: Drawn>() -> Bool {
