@@ -29,6 +29,8 @@ fn main() {
 | `source.blend(backdrop, mode)` | Blends them. A third argument chooses an operator other than `:source_over`. |
 | `colour.faded(opacity)` | Applies a layer's opacity or a mask's coverage. |
 | `flatten(layers, backdrop)`, `flatten_straight(layers, backdrop)` | Lays a stack of layers on a premultiplied backdrop, and rounds once. |
+| `colour.converted<u16>()` | Converts either kind of colour to any other channel type. |
+| `colour.dithered(threshold)` | Converts either kind to bytes, with dither. |
 | `Premultiplied<u8>.transparent()` | An empty pixel. |
 | `Straight.checked(r, g, b, a)`, `Premultiplied.checked(r, g, b, a)` | Makes a colour from outside data, or returns none if it's invalid. |
 
@@ -132,6 +134,43 @@ exact alphas above are exact for a layer at full strength, and the backdrop's ar
 - `difference` and `exclusion` don't enlarge it, but add that of a source that's a group, as `plus`
   does. A difference can be small beside its error.
 
+## Changing the channel type
+`converted` takes a colour to any channel type, including your own, and it stays straight or
+premultiplied. Each channel keeps its fraction of the way from zero to full, rounded to the nearest
+value of the new type, and halves go as that type rounds them. Zero and full become exactly zero and
+full. Otherwise, your own float, or an integer of over 32 bits, is as accurate as an `F64`.
+
+Rounding to bytes turns a smooth sky into bands. To avoid that, call `dithered` with a threshold
+from 0 to 1, taken from a pattern that varies by pixel. Any other threshold panics.
+
+```stet
+import local/composite { Straight }
+
+const pattern = [[0.125, 0.625], [0.875, 0.375]]
+
+fn main() {
+  // In bytes, this would be (100.25, 100.5, 100.75, 255).
+  sky = Straight<u16> { red: 25_764, green: 25_829, blue: 25_893, alpha: 65_535 }
+  var saved = List<Straight<u8>>()
+  for y in 0..4 {
+    for x in 0..4 { saved.push(sky.dithered(pattern[y % 2][x % 2])) }
+  }
+
+  Console.print("{saved[0]}")  // Straight { red: 101, green: 101, blue: 101, alpha: 255 }
+  Console.print("{saved[1]}")  // Straight { red: 100, green: 100, blue: 101, alpha: 255 }
+}
+```
+
+- Red, green and blue each lie some fraction of the way from one byte to the next. Each goes up if
+  that's at least the threshold, and otherwise down.
+- A value within a thousandth of a step of a byte is that byte, so flat areas stay flat.
+- Alpha goes to the nearest byte, since dithering it would make edges ragged.
+- A premultiplied channel never goes up past its alpha. One that equals its alpha still does, so
+  that a translucent white stays white for a later colour burn.
+
+With or without dither, a value that misses a half or the threshold by under a millionth of a step
+may go either way.
+
 ## Your own channel type
 Give its zero, its full value, and the way to and from a `Wide` type that does its arithmetic. `Int`
 suits a full of up to 2^24 (16,777,216), once it's widened. Beyond that, use `F64`, which is
@@ -174,7 +213,7 @@ fn main() {
 
 ## The demo
 It draws a chart of every mode and operator. bench/main.stet, built the same way, times each mode,
-and a stack of 30 layers.
+a stack of 30 layers, and converting to bytes.
 
     stet build demo/main.stet -o tmp/demo && tmp/demo > tmp/chart.ppm
 
@@ -187,8 +226,9 @@ For all six:
 - A fully transparent source leaves the backdrop unchanged in every mode. With a masking operator,
   the result is transparent instead.
 - `checked` accepts exactly the valid colours, and keeps their channels as they were given.
-- Converting, fading, compositing and blending valid colours never panics. No channel of the result
-  is out of range or NaN, and no premultiplied channel exceeds its alpha.
+- Both conversions between straight and premultiplied, fading, compositing and blending never panic
+  on valid colours. No channel of the result is out of range or NaN, and no premultiplied channel
+  exceeds its alpha.
 - Both conversions keep the alpha, and an opaque straight colour survives being premultiplied and
   made straight again. A transparent one becomes transparent black.
 - A mode never changes the alpha, and does nothing unless the operator shows the source where the
@@ -214,6 +254,14 @@ For `F32` and `F64`:
   `destination_atop`, or `destination_over` and an opaque source. Then a channel that the formula
   makes white, or puts above the exact alpha, is that alpha, and the others are the formula's. If
   the formula underflows to nothing, the result is the colour whose alpha is kept.
+
+For changing from one of the four supplied types to another:
+- `converted` never panics, and nor does `dithered` with a threshold from 0 to 1. Zero stays zero,
+  full stays full, and a premultiplied channel that equals its alpha still does.
+- `converted` gives a `u8` or a `u16` that's within 0.500001 of a step of the exact value.
+- `dithered` gives bytes that are less than a step from their exact values, at any threshold, and
+  the same alpha as `converted`. Which way the threshold sends a channel is only tested.
+- Bytes that are converted to any of the four and back are unchanged, with no threshold or any.
 
 To rely on there being no panic, write `claim never panics` on your own function that calls the
 package. test/importer.sh checks that this is proved for each supplied type. That leaves out
@@ -241,6 +289,9 @@ flattening a stack, which is only tested not to panic.
     alpha, white and black stay so, and nothing panics. That's for floats of every size too.
   - An opacity's or a mask's range is checked whenever a layer is made or changed. test/misuse.sh
     checks that a setting which a layer can't have doesn't compile.
+- The rest of `converted` and `dithered` is tested against exact fractions, for supplied and users'
+  channels. That's which way halves go, how near a float is, and the rule for dither. A threshold's
+  range is checked on every call. test/saving.stet dithers 16 million pixels in a built program.
 - The compiler keeps straight and premultiplied colours apart. test/misuse.sh checks that it refuses
   to mix them in a call, a list, a comparison or a record. Nothing can tell if you copy channels
   from one to the other by hand.
