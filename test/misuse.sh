@@ -53,7 +53,8 @@ refused unknown-member '_ = layer.premultiplied()' '_ = layer.straight().premult
 refused unknown-member '_ = paint.straight()' '_ = paint.premultiplied().straight()'
 
 # A colour stays straight or premultiplied when its channel type changes.
-refused type-mismatch '_ = layer.over(paint.converted<u8>())' '_ = layer.over(layer.converted<u8>())'
+refused type-mismatch '_ = layer.over(paint.converted<u8>())' \
+  '_ = layer.over(layer.converted<u8>())'
 refused type-mismatch '_ = layer.over(paint.dithered(0.5))' '_ = layer.over(layer.dithered(0.5))'
 
 refused type-mismatch '_ = List<Premultiplied<u8>>() + [paint]' \
