@@ -223,49 +223,55 @@ supplied types, and for two such as a user would write: integers that use `Int`,
 2^20 and 2^24.
 
 For all six:
-- A fully transparent source leaves the backdrop unchanged in every mode. With a masking operator,
-  the result is transparent instead.
+- In `over`, `composite` and `blend`, a fully transparent source leaves the backdrop unchanged in
+  every mode. With a masking operator, the result is transparent instead.
 - `checked` accepts exactly the valid colours, and keeps their channels as they were given.
-- Both conversions between straight and premultiplied, fading, compositing and blending never panic
-  on valid colours. No channel of the result is out of range or NaN, and no premultiplied channel
-  exceeds its alpha.
-- Both conversions keep the alpha, and an opaque straight colour survives being premultiplied and
-  made straight again. A transparent one becomes transparent black.
+- `premultiplied`, `straight`, `over`, `composite` and `blend` never panic, and nor does `faded`
+  with an opacity from zero to full. No channel of the result is out of range or NaN, and no
+  premultiplied channel exceeds its alpha.
+- `premultiplied` and `straight` keep the alpha. An opaque straight colour survives being
+  premultiplied and made straight again, and a transparent one becomes transparent black.
 - A mode never changes the alpha, and does nothing unless the operator shows the source where the
   two overlap.
-- The exact alphas are exact, except for one case that's only tested: that `source_over` leaves an
-  opaque `F32` or `F64` backdrop opaque. For a user's `F64` channel from 0 to 255, they're all
-  proved of `composite` and `faded`.
-- Flattening keeps the backdrop's alpha exactly if each layer that acts on it is source-atop, or is
-  source-over and the backdrop is opaque. That's at any strength, and through pass-through groups.
+- The alphas that are listed under "Exact alphas" never move. Two parts of that rule are only
+  tested: that `source_over` leaves an opaque `F32` or `F64` backdrop opaque, and that a white
+  channel comes out as exactly its alpha. The alphas from `composite` and `faded` are also proved
+  for a user's `F64` channel from 0 to 255.
+- `flatten` and `flatten_straight` keep the backdrop's alpha exactly if each layer that acts on it
+  is source-atop, or is source-over and the backdrop is opaque. That's at any strength, and through
+  pass-through groups. Nothing else is proved of them, so their colours are only tested.
 
 For the four integer types:
-- Both conversions, `faded`, `over`, `composite` and `blend` give the nearest step to their formula,
-  with every operator. The exception is soft light, which is within 1/2 + 1.5 / full of a step.
-- However n source-over layers are grouped, each channel is within n - 1 steps of the exact answer.
-  So two groupings differ by 2(n - 1) steps at most, and for three layers it's two steps.
+- `premultiplied`, `straight`, `faded`, `over`, `composite` and `blend` give the nearest step to
+  their formula, with every operator. The exception is soft light, which is within 1/2 + 1.5 / full
+  of a step.
+- If n layers are combined by `over`, in any grouping, each channel is within n - 1 steps of the
+  exact answer. So two groupings differ by 2(n - 1) steps at most. For three layers, it's only two.
 - A premultiplied colour survives being made straight and back. A straight one that isn't
   transparent comes back within (full / alpha + 1) / 2 steps.
 
 For `F32` and `F64`:
-- Both conversions, `faded`, `over` and `composite` give exactly what their formula does when it's
-  worked out in `F64` and rounded to the channel's type, however faint the colours are.
-- The exception is where the formula misses an exact alpha, which can only be with `source_atop`,
-  `destination_atop`, or `destination_over` and an opaque source. Then a channel that the formula
-  makes white, or puts above the exact alpha, is that alpha, and the others are the formula's. If
-  the formula underflows to nothing, the result is the colour whose alpha is kept.
+- `premultiplied`, `straight`, `faded`, `over` and `composite` give exactly what their formula does
+  when it's worked out in `F64` and rounded to the channel's type, however faint the colours are.
+  The colours from a blend mode are only tested.
+- The exception is where rounding would move one of the exact alphas, which can only happen with
+  `source_atop`, `destination_atop` or `destination_over`. Then the alpha is put back, and a channel
+  that's white, or would be above it, is set to it. If the formula's alpha underflows to zero, the
+  result is the colour whose alpha the operator keeps.
 
 For changing from one of the four supplied types to another:
 - `converted` never panics, and nor does `dithered` with a threshold from 0 to 1. Zero stays zero,
   full stays full, and a premultiplied channel that equals its alpha still does.
-- `converted` gives a `u8` or a `u16` that's within 0.500001 of a step of the exact value.
+- `converted` gives a `u8` or a `u16` that's within 0.500001 of a step of the exact value. That it
+  gives the nearest `F32` or `F64` is only tested.
 - `dithered` gives bytes that are less than a step from their exact values, at any threshold, and
   the same alpha as `converted`. Which way the threshold sends a channel is only tested.
 - Bytes that are converted to any of the four and back are unchanged, with no threshold or any.
 
 To rely on there being no panic, write `claim never panics` on your own function that calls the
 package. test/importer.sh checks that this is proved for each supplied type. That leaves out
-flattening a stack, which is only tested not to panic.
+flattening a stack, which is only tested not to panic. With some channel types of your own, no claim
+can be proved of a function that composites or blends, and REVIEWS.md has an example.
 
 ## What's only tested, or checked at run time
 - That an integer's halves go up is tested. The proofs allow either way.
@@ -303,4 +309,4 @@ flattening a stack, which is only tested not to panic.
   zero that isn't 0, and arithmetic of their own, and floats whose full isn't 1. Each colour's range
   is checked as it's made, so a faulty type can panic or give a wrong colour, but never an
   invalid one.
-- The proofs about `faded` are for an opacity from zero to full, which is checked on every call.
+- The range of the opacity that's given to `faded` is checked on every call.
