@@ -39,6 +39,8 @@
     value, at any threshold.
 18. Bytes that are converted to any supplied type and back are unchanged, at any threshold.
 19. Converting to another channel type takes zero to exactly zero, and full to exactly full.
+20. Calling the package never stops a program from proving a claim that doesn't depend on the
+    package's answers.
 
 ## Other rules
 - A mode that's paired with a masking operator erases where the source is transparent.

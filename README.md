@@ -270,8 +270,9 @@ For changing from one of the four supplied types to another:
 
 To rely on there being no panic, write `claim never panics` on your own function that calls the
 package. test/importer.sh checks that this is proved for each supplied type. That leaves out
-flattening a stack, which is only tested not to panic. With some channel types of your own, no claim
-can be proved of a function that composites or blends, and REVIEWS.md has an example.
+flattening a stack, which is only tested not to panic. With a channel type of your own, the prover
+may not manage it. But a claim that doesn't depend on the package's answers needs none of the
+package's claims, whatever the type, and test/own_claims.sh releases programs that have those.
 
 ## What's only tested, or checked at run time
 - That an integer's halves go up is tested. The proofs allow either way.

@@ -102,7 +102,7 @@ pub fn Premultiplied.faded(self, opacity: C) -> Premultiplied<C> {
 
 // This and `divide` leave full out of the arithmetic, where it would round a float unless it's 1.
 inline fn multiply<C: Channel>(channel: C, alpha: C) -> C {
-  proved require C.zero <= channel <= C.full, C.zero <= alpha <= C.full
+  require C.zero <= channel <= C.full, C.zero <= alpha <= C.full
   claim C.zero <= result <= alpha
 
   if channel == C.full { return alpha }
@@ -111,7 +111,7 @@ inline fn multiply<C: Channel>(channel: C, alpha: C) -> C {
 }
 
 inline fn divide<C: Channel>(part: C, whole: C) -> C {
-  proved require C.zero <= part <= whole <= C.full, whole != C.zero
+  require C.zero <= part <= whole <= C.full, whole != C.zero
   claim C.zero <= result <= C.full
 
   if whole == C.full { return part }

@@ -1,4 +1,7 @@
 // Alpha compositing and blend modes, one pixel at a time, over any channel type.
+//
+// This module has no `proved require`, and no claim on a type. A caller would have to prove those
+// for its own channels before it could prove anything else.
 
 pub module
 

@@ -60,7 +60,7 @@ pub fn Premultiplied.dithered(self, threshold: F64) -> Premultiplied<u8> {
 }
 
 internal inline fn convert<From: Channel, To: Channel>(channel: From) -> To {
-  proved require From.zero <= channel <= From.full
+  require From.zero <= channel <= From.full
   claim never panics
   claim To.zero <= result <= To.full
 
@@ -76,14 +76,13 @@ const flat_margin = 0.001
 const rounding_margin = 1e-12
 
 internal inline fn dither<C: Channel>(channel: C, threshold: F64) -> u8 {
-  proved require C.zero <= channel <= C.full
+  require C.zero <= channel <= C.full
   claim never panics
 
   dither_level(rescaled<C, u8>(channel), threshold)
 }
 
 inline fn dither_level(level: Precise, threshold: F64) -> u8 {
-  // As a `proved require`, this would have to be proved of a user's channel too, and may not be.
   require -1e-9 <= level.high <= 255.000_000_001, level.low.abs() <= 1e-9
 
   claim never panics
@@ -101,7 +100,7 @@ inline fn dither_level(level: Precise, threshold: F64) -> u8 {
 // The channel, in the unit of the other type's `widen`. In an F64, the product of two wide integers
 // would round, and could take a half to the wrong side. Dividing first would lose a faint float.
 internal inline fn rescaled<From: Channel, To: Channel>(channel: From) -> Precise {
-  proved require From.zero <= channel <= From.full
+  require From.zero <= channel <= From.full
 
   spec full = F64(To.full.widen())
 

@@ -18,18 +18,29 @@ pub type Mode =
   | difference
   | exclusion
 
-// One premultiplied channel of a colour that isn't transparent, with that colour's alpha.
-internal type Tone<C: Channel> { value: C.Wide, alpha: C.Wide }
-  claim 0 <= @value <= @alpha <= C.full.widen() and @alpha > 0
+// One premultiplied channel of a colour that isn't transparent, with that colour's alpha. They're
+// widened as they're read, since a `where` on widened floats would be tested for every pixel.
+internal type Tone<C: Channel> { channel: C, colour_alpha: C }
+  where C.zero <= channel <= colour_alpha <= C.full and colour_alpha != C.zero
 
 internal inline fn Tone.new(value: C, alpha: C) -> Tone<C> {
-  proved require C.zero <= value <= alpha <= C.full, alpha != C.zero
+  Tone { channel: value, colour_alpha: alpha }
+}
 
-  Tone { value: value.widen(), alpha: alpha.widen() }
+inline fn Tone.value(self) -> C.Wide {
+  claim 0 <= result <= C.full.widen() and result <= @alpha()
+
+  @channel.widen()
+}
+
+inline fn Tone.alpha(self) -> C.Wide {
+  claim 0 < result <= C.full.widen()
+
+  @colour_alpha.widen()
 }
 
 // How far the channel is from the brightest that its alpha allows.
-inline fn Tone.headroom(self) -> C.Wide { @alpha - @value }
+inline fn Tone.headroom(self) -> C.Wide { @alpha() - @value() }
 
 // Returns the blended channel times both alphas.
 //
@@ -40,16 +51,16 @@ internal inline fn Mode.overlap<C: Channel>(self, source: Tone<C>, backdrop: Ton
   claim never panics
   claim is_safe_to_sum<C>(result)
 
-  source_alone = source.value.times(backdrop.alpha)
-  backdrop_alone = backdrop.value.times(source.alpha)
+  source_alone = source.value().times(backdrop.alpha())
+  backdrop_alone = backdrop.value().times(source.alpha())
   match self {
     // These are white, which the formulas below would reach by a sum that rounds.
     :screen | :hard_light if source.headroom() == 0 => source_alone
     :overlay | :soft_light if backdrop.headroom() == 0 => backdrop_alone
 
     :normal => source_alone
-    :multiply => source.value.times(backdrop.value)
-    :screen => backdrop_alone + source.value.times(backdrop.headroom())
+    :multiply => source.value().times(backdrop.value())
+    :screen => backdrop_alone + source.value().times(backdrop.headroom())
     :overlay => hard_light(backdrop, source)
     :darken => min(source_alone, backdrop_alone)
     :lighten => max(source_alone, backdrop_alone)
@@ -59,7 +70,8 @@ internal inline fn Mode.overlap<C: Channel>(self, source: Tone<C>, backdrop: Ton
     :soft_light => soft_light(source, backdrop)
     :difference if source_alone < backdrop_alone => backdrop_alone - source_alone
     :difference => source_alone - backdrop_alone
-    :exclusion => source.value.times(backdrop.headroom()) + backdrop.value.times(source.headroom())
+    :exclusion =>
+      source.value().times(backdrop.headroom()) + backdrop.value().times(source.headroom())
   }
 }
 
@@ -68,10 +80,10 @@ inline fn colour_dodge<C: Channel>(light: Tone<C>, base: Tone<C>) -> C.Wide {
   claim never panics
   claim is_safe_to_sum<C>(result)
 
-  if base.value == 0 { return 0 }
-  lit = base.value.times(light.alpha)
-  if lit >= light.headroom().times(base.alpha) { return light.alpha.times(base.alpha) }
-  light.alpha.times_fraction_before_rounding(lit, light.headroom(), C.full.widen())
+  if base.value() == 0 { return 0 }
+  lit = base.value().times(light.alpha())
+  if lit >= light.headroom().times(base.alpha()) { return light.alpha().times(base.alpha()) }
+  light.alpha().times_fraction_before_rounding(lit, light.headroom(), C.full.widen())
 }
 
 // In straight colour, this is 1 - (1 - base) / light, down to 0. White stays white under any light.
@@ -79,11 +91,14 @@ inline fn colour_burn<C: Channel>(light: Tone<C>, base: Tone<C>) -> C.Wide {
   claim never panics
   claim is_safe_to_sum<C>(result)
 
-  if base.headroom() == 0 { return light.alpha.times(base.alpha) }
-  burnt = base.headroom().times(light.alpha)
-  lit = light.value.times(base.alpha)
+  if base.headroom() == 0 { return light.alpha().times(base.alpha()) }
+  burnt = base.headroom().times(light.alpha())
+  lit = light.value().times(base.alpha())
   if burnt >= lit { return 0 }
-  light.alpha.times_fraction_before_rounding(lit - burnt, light.value, C.full.widen())
+  prove base.headroom() >= 0
+  prove 0 <= burnt and lit <= light.value().times(C.full.widen())
+  prove 0 <= lit - burnt <= lit and light.value() > 0
+  light.alpha().times_fraction_before_rounding(lit - burnt, light.value(), C.full.widen())
 }
 
 // Multiplies if the light is in the darker half of its range, and screens if it's in the brighter.
@@ -91,9 +106,9 @@ inline fn hard_light<C: Channel>(light: Tone<C>, base: Tone<C>) -> C.Wide {
   claim never panics
   claim is_safe_to_sum<C>(result)
 
-  doubled = light.value + light.value
-  if doubled <= light.alpha { return doubled.times(base.value) }
-  base.value.times(light.alpha) + (doubled - light.alpha).times(base.headroom())
+  doubled = light.value() + light.value()
+  if doubled <= light.alpha() { return doubled.times(base.value()) }
+  base.value().times(light.alpha()) + (doubled - light.alpha()).times(base.headroom())
 }
 
 // A dark light moves the base toward its square, and a bright one toward its square root.
@@ -104,33 +119,34 @@ inline fn soft_light<C: Channel>(light: Tone<C>, base: Tone<C>) -> C.Wide {
   full = C.full.widen()
   headroom = light.headroom()
   prove 0 <= headroom <= full
-  if light.value <= headroom {
-    strength = headroom - light.value
+  if light.value() <= headroom {
+    strength = headroom - light.value()
     prove 0 <= strength <= full
-    prove is_product<C>(strength.times(base.value))
-    return (light.value + light.value).times(base.value)
-      + strength.times(base.value).times_fraction_within(base.value, base.alpha, full)
+    prove is_product<C>(strength.times(base.value()))
+    return (light.value() + light.value()).times(base.value())
+      + strength.times(base.value()).times_fraction_within(base.value(), base.alpha(), full)
   }
 
-  strength = light.value - headroom
-  lift = strength.times(base.value)
-  quadrupled = (base.value + base.value) + (base.value + base.value)
+  strength = light.value() - headroom
+  lift = strength.times(base.value())
+  quadrupled = (base.value() + base.value()) + (base.value() + base.value())
   prove 0 <= strength <= full
   prove is_product<C>(lift)
-  if quadrupled > base.alpha {
-    prove is_product<C>(strength.times(base.alpha))
-    return (headroom + headroom).times(base.value) + lift.geometric_mean(strength.times(base.alpha))
+  if quadrupled > base.alpha() {
+    prove is_product<C>(strength.times(base.alpha()))
+    return (headroom + headroom).times(base.value())
+      + lift.geometric_mean(strength.times(base.alpha()))
   }
 
   // For a dark base b, the standard replaces the root by 16b³ - 12b² + 4b, which is b plus
   // b * (3 * (1 - 4b) + (4b)²).
-  prove 0 <= base.alpha - quadrupled <= base.alpha
-  linear = (lift + lift + lift).times_fraction_within(base.alpha - quadrupled, base.alpha, full)
-  scaled = lift.times_fraction_within(quadrupled, base.alpha, full)
-  squared = scaled.times_fraction_within(quadrupled, base.alpha, full)
+  prove 0 <= base.alpha() - quadrupled <= base.alpha()
+  linear = (lift + lift + lift).times_fraction_within(base.alpha() - quadrupled, base.alpha(), full)
+  scaled = lift.times_fraction_within(quadrupled, base.alpha(), full)
+  squared = scaled.times_fraction_within(quadrupled, base.alpha(), full)
   prove 0 <= linear <= lift + lift + lift and 0 <= squared <= lift
-  prove is_product<C>(light.alpha.times(base.value))
-  light.alpha.times(base.value) + linear + squared
+  prove is_product<C>(light.alpha().times(base.value()))
+  light.alpha().times(base.value()) + linear + squared
 }
 
 // Whether this is in the range of a product of two channels.

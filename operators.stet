@@ -24,10 +24,15 @@ pub type Share = nothing | inside | outside | whole
 
 // What an operator multiplies the source and the backdrop by.
 type Weights<C: Channel> { source: C.Wide, backdrop: C.Wide }
-  claim 0 <= @source <= C.full.widen() and 0 <= @backdrop <= C.full.widen()
+
+spec fn Weights.are_in_range(self) -> Bool {
+  0 <= @source <= C.full.widen() and 0 <= @backdrop <= C.full.widen()
+}
 
 inline fn Operator.weights<C: Channel>(self, source_alpha: C, backdrop_alpha: C) -> Weights<C> {
-  proved require C.zero <= source_alpha <= C.full, C.zero <= backdrop_alpha <= C.full
+  claim if C.zero <= source_alpha <= C.full and C.zero <= backdrop_alpha <= C.full {
+    result.are_in_range()
+  }
 
   Weights {
     source: @source_share.weight(backdrop_alpha),
@@ -36,8 +41,9 @@ inline fn Operator.weights<C: Channel>(self, source_alpha: C, backdrop_alpha: C)
 }
 
 inline fn Weights.sum(self, source: C, backdrop: C) -> C.Wide {
-  proved require C.zero <= source <= C.full, C.zero <= backdrop <= C.full
-  claim result >= 0
+  claim if @are_in_range() and C.zero <= source <= C.full and C.zero <= backdrop <= C.full {
+    result >= 0
+  }
 
   source.widen().times(@source) + backdrop.widen().times(@backdrop)
 }
