@@ -1,0 +1,69 @@
+#!/bin/sh
+# Checks that a channel whose `widen` or arithmetic would give wrong answers doesn't compile, and
+# that the message says why. tests/mended.tests has the same channels, changed as the message says.
+set -eu
+
+package=$(pwd)
+folder=$(mktemp -d)
+trap 'rm -rf "$folder"' EXIT
+
+stet new "$folder/painter" tool empty
+cd "$folder/painter"
+stet add "$package" local/composite
+
+cat > src/wide.stet <<'END'
+import local/composite { Arithmetic, rounded_quotient }
+
+// 65,536 stands for 1.
+pub type Fixed = distinct Int
+
+pub Fixed is Arithmetic {
+  fn times(self, other: Fixed) -> Fixed { @times_fraction(other, 65_536) }
+  fn times_fraction(self, part: Fixed, whole: Fixed) -> Fixed {
+    Fixed(rounded_quotient(Int(self) * Int(part), Int(whole)))
+  }
+
+  fn geometric_mean(self, other: Fixed) -> Fixed { Fixed(Int((F64(self) * F64(other)).sqrt())) }
+}
+END
+
+# Runs a program with a channel called Own. The arguments are the type that it's stored in, its
+# full, its Wide, the body of `widen`, and what `nearest` makes of n and d.
+run() {
+  cat > src/main.stet <<END
+import local/composite { Channel, rounded_quotient }
+import ./wide { Fixed }
+
+type Own = distinct $1
+
+Own is Channel {
+  Wide = $3
+  zero = 0
+  full = $2
+  fn widen(self) -> $3 { $4 }
+  fn nearest(n: $3, d: $3) -> Own { Own($1($5)) }
+}
+
+fn main() { _ = composite.Premultiplied<Own>.transparent() }
+END
+  stet run src/main.stet > report 2>&1
+}
+
+fail() {
+  echo "$1"
+  cat src/main.stet report
+  exit 1
+}
+
+# The first argument is a pattern for the message, and the rest are as for `run`.
+refused() {
+  message=$1
+  shift
+  if run "$@"; then fail "This runs, and shouldn't."; fi
+  grep -q "error: refused: .*$message" report || fail "This should say: $message"
+}
+
+advice='count of steps.*Int as its Wide.*F64'
+bad_times="plain product.*$advice"
+
+refused "$bad_times" Int 65_536 Fixed 'Fixed(Int(self))' 'n.times_fraction(65_536, d)'
