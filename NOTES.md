@@ -20,9 +20,9 @@
 7. No valid colour is refused, or makes the package crash.
 8. Rounding never turns white or black into a grey, which a later colour burn or dodge would take to
    the other extreme. The exceptions are underflow, and a float that only just clips.
-9. Whether a channel type works never depends on the colours or the mode that it meets. One that's
-   too wide for `Int` or `F64`, or whose full widens to less than 1, doesn't compile, and so has no
-   valid colours.
+9. Whether a channel type works never depends on the colours or the mode that it meets. One that
+   meets README.md's rule gets every answer as accurately as README.md promises. One that's found
+   to break it doesn't compile, and so has no valid colours.
 10. Laying anything over an opaque picture leaves it exactly opaque, and tinting atop a picture
     leaves its alpha exactly as it was. README.md lists all the alphas that are exact.
 11. Where a layer's opacity or mask is zero, a stack's answer is exactly what it would be without

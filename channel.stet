@@ -12,9 +12,9 @@ pub trait Channel: Plain + Ordered {
   const zero: Self
   const full: Self
 
-  // Leave this out of your own type. Working it out stops the build if `full` is too small, or too
-  // large for `Wide`, so that a type can't work for some colours and modes, and fail for others.
-  const fits_wide: Bool = refuse_if_any(objection_to(Self.full.widen()))
+  // Leave this out of your own type. Working it out stops the build if the type is found to break
+  // the rules here, so that it can't work for some colours and modes, and fail for others.
+  const fits_wide: Bool = refuse_if_any(objection_to<Self>())
 
   // How far this is above `zero`, in any unit that makes `full` from 1 to 2^24 in Int, or from 1 to
   // 1e70 in F64.
@@ -32,6 +32,8 @@ pub trait Arithmetic: Number {
   // Whether `+`, `-` and `times` never round. Then no alpha can slip, and none has to be put back.
   const is_exact: Bool = false
 
+  // The plain product, so fixed point won't do. It may round as F64 does, or for an integer channel
+  // of up to 65,536 steps, as F32 does.
   times(self, other: Self) -> Self uses nothing
 
   // self * part / whole, where `whole` is positive.
@@ -59,21 +61,6 @@ pub trait Arithmetic: Number {
 
   // Why a channel's `full.widen()` can't be this large, or none if it can. The compiler shows this.
   objection_as_full(self) -> Text? uses nothing { none }
-}
-
-// The least full is the same in any arithmetic. Below it, products of channels shrink to nothing.
-fn objection_to<Wide: Arithmetic>(full: Wide) -> Text? {
-  if F64(full) < 1.0 {
-    return "A channel's full is 1 at least. Have its widen use a smaller unit."
-  }
-
-  full.objection_as_full()
-}
-
-// A constant's panic would stop the build too, but a package's users aren't shown its message.
-fn refuse_if_any(objection: Text?) -> Bool {
-  if objection is some(message) { fail Refused { message } }
-  true
 }
 
 // Up to this full, a product of three channels fits in an Int. Beyond it, one takes 128 bits.
@@ -174,20 +161,31 @@ internal inline fn nearest_to_float<C: Channel>(value: F64) -> C {
   C.nearest(numerator, denominator)
 }
 
-// Generic code can't turn a float into a `Wide`, but it can halve the gap between two channels.
 fn search_for<C: Channel>(value: F64) -> C {
-  full = C.full.widen()
-  var below = C.zero, above = C.full
-  loop {
-    middle = C.nearest((below.widen() + above.widen()).times(full), full + full)
-    if not (below < middle < above) {
-      (under, over) = (value - F64(below.widen()), F64(above.widen()) - value)
-      return if under < over { below } else if over < under { above } else { middle }
-    }
+  gap = Gap<C>.around(value)
+  (under, over) = (value - F64(gap.below.widen()), F64(gap.above.widen()) - value)
+  if under < over { gap.below } else if over < under { gap.above } else { gap.middle() }
+}
 
-    if F64(middle.widen()) <= value { below = middle } else { above = middle }
+data Gap<C: Channel> { below: C, above: C }
+
+// The two neighbouring channels that a float is between, once they're widened. Generic code can't
+// turn a float into a `Wide`, but it can halve the gap between two channels.
+fn Gap.around(value: F64) -> Gap<C> {
+  var gap = Gap { below: C.zero, above: C.full }
+  loop {
+    middle = gap.middle()
+    if not (gap.below.widen() < middle.widen() < gap.above.widen()) { return gap }
+    if F64(middle.widen()) <= value { gap.below = middle } else { gap.above = middle }
   }
 }
+
+inline fn Gap.middle(self) -> C {
+  full = C.full.widen()
+  saturating_nearest<C>((@below.widen() + @above.widen()).times(full), full + full)
+}
+
+fn Gap.width(self) -> F64 { F64(@above.widen() - @below.widen()) }
 
 pub u8 is Channel {
   Wide = Int

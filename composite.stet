@@ -8,7 +8,7 @@ pub module
 import type_parts { Refused }
 import ./precise { Precise }
 
-part channel, colour, convert, operators, modes, layers, picture, picture_modes
+part channel, objections, colour, convert, operators, modes, layers, picture, picture_modes
 
 // Lays this colour over the backdrop, as ordinary layers are.
 pub fn Premultiplied.over(self, backdrop: Premultiplied<C>) -> Premultiplied<C> {

@@ -27,12 +27,30 @@ pub Fixed is Arithmetic {
 }
 END
 
+# The arguments are a name, the float that it's made from, and whether it says that it's exact.
+float_arithmetic() {
+  cat >> src/wide.stet <<END
+
+pub type $1 = distinct $2
+
+pub $1 is Arithmetic {
+  is_exact = $3
+  fn times(self, other: $1) -> $1 { self * $2(other) }
+  fn times_fraction(self, part: $1, whole: $1) -> $1 { self * (part / whole) }
+  fn geometric_mean(self, other: $1) -> $1 { $1($2(@times(other)).sqrt()) }
+}
+END
+}
+
+float_arithmetic Single F32 false
+float_arithmetic Boastful F64 true
+
 # Runs a program with a channel called Own. The arguments are the type that it's stored in, its
 # full, its Wide, the body of `widen`, and what `nearest` makes of n and d.
 run() {
   cat > src/main.stet <<END
 import local/composite { Channel, rounded_quotient }
-import ./wide { Fixed }
+import ./wide { Boastful, Fixed, Single }
 
 type Own = distinct $1
 
@@ -55,6 +73,8 @@ fail() {
   exit 1
 }
 
+accepted() { run "$@" || fail "This should run."; }
+
 # The first argument is a pattern for the message, and the rest are as for `run`.
 refused() {
   message=$1
@@ -67,3 +87,10 @@ advice='count of steps.*Int as its Wide.*F64'
 bad_times="plain product.*$advice"
 
 refused "$bad_times" Int 65_536 Fixed 'Fixed(Int(self))' 'n.times_fraction(65_536, d)'
+
+count='(F64(n) / F64(d)).round()'
+
+accepted u32 65_536 Single 'Single(F32(self))' "$count"
+refused "$bad_times" u32 65_537 Single 'Single(F32(self))' "$count"
+refused "$bad_times" F32 1.0 Single 'Single(F32(self))' 'n / d'
+refused 'is_exact' F64 1.0 Boastful 'Boastful(F64(self))' 'n / d'

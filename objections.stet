@@ -1,0 +1,78 @@
+// Tries a channel type against README.md's rule, while the program is built.
+
+part of composite
+
+// Why the type would give wrong answers, and what to change. The compiler shows this.
+fn objection_to<C: Channel>() -> Text? {
+  // The least full is the same in any arithmetic. Below it, products of channels shrink to nothing.
+  full = C.full.widen()
+  if F64(full) < 1.0 {
+    return "A channel's full is 1 at least. Have its widen use a smaller unit."
+  }
+
+  if full.objection_as_full() is some(objection) { return objection }
+  fault = try fault_in<C>()
+  "{fault} {advice}"
+}
+
+// A constant's panic would stop the build too, but a package's users aren't shown its message.
+fn refuse_if_any(objection: Text?) -> Bool {
+  if objection is some(message) { fail Refused { message } }
+  true
+}
+
+const bad_times: Text = "A channel's arithmetic has to give the plain product in `times`, but this "
+  + "one scales it, as fixed point does, or rounds it by more than F64 would. F32 only suits an "
+  + "integer of up to 65,536 steps."
+
+const advice: Text = "For an integer, have widen give its count of steps above zero, and nearest "
+  + "round the quotient to the nearest count. Use Int as its Wide for up to 2^24 steps, and F64 for "
+  + "more. For a float, use F64 as its Wide, and do all the work of widen and nearest in F64."
+
+// A few roundings in F64 add up to less than this part of a number.
+const f64_error = 4e-15
+
+// Up to this many steps, F32's roundings add up to a thirtieth of one at most.
+const most_steps_in_f32 = 65_536.0
+
+// How many parts a channel's range is split into. It's tried at both ends of each.
+const trial_count = 100
+
+fn fault_in<C: Channel>() -> Text? {
+  // This comes first, since finding any other channel takes `times`.
+  if not multiplies(C.full, C.full, F64(F32.epsilon())) { return bad_times }
+
+  full = F64(C.full.widen())
+  suits_f32 = step_of<C>() is some(step) and full / step <= most_steps_in_f32
+  error = if suits_f32 { F64(F32.epsilon()) } else { f64_error }
+  trials = List.filled_by(trial_count + 1, i => Gap<C>.around(full * F64(i) / F64(trial_count)))
+  for gap in trials {
+    if not (multiplies(gap.above, gap.below, error) and multiplies(gap.above, gap.above, error)) {
+      return bad_times
+    }
+
+    if C.Wide.is_exact and not gap.multiplies_exactly() {
+      return "This channel's arithmetic rounds, so leave out its `is_exact`."
+    }
+  }
+
+  none
+}
+
+// `error` is the part of the product that it may be off by.
+fn multiplies<C: Channel>(one: C, other: C, error: F64) -> Bool {
+  product = F64(one.widen()) * F64(other.widen())
+  (F64(one.widen().times(other.widen())) - product).abs() <= product * error
+}
+
+fn Gap.multiplies_exactly(self) -> Bool {
+  (low, high) = (@below.widen(), @above.widen())
+  high.times(high) - high.times(low) == high.times(high - low)
+}
+
+// What an integer's first step widens to, or none for a float, whose gaps grow on the way to full.
+fn step_of<C: Channel>() -> F64? {
+  full = F64(C.full.widen())
+  (first, last) = (Gap<C>.around(0.0).width(), Gap<C>.around(full).width())
+  if first > full * 1e-30 and last <= first * 2.0 + full * f64_error { first } else { none }
+}
