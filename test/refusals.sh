@@ -85,6 +85,7 @@ refused() {
 
 advice='count of steps.*Int as its Wide.*F64'
 bad_times="plain product.*$advice"
+bad_widen="in proportion.*$advice"
 
 refused "$bad_times" Int 65_536 Fixed 'Fixed(Int(self))' 'n.times_fraction(65_536, d)'
 
@@ -94,3 +95,11 @@ accepted u32 65_536 Single 'Single(F32(self))' "$count"
 refused "$bad_times" u32 65_537 Single 'Single(F32(self))' "$count"
 refused "$bad_times" F32 1.0 Single 'Single(F32(self))' 'n / d'
 refused 'is_exact' F64 1.0 Boastful 'Boastful(F64(self))' 'n / d'
+
+word='(F64(n) / F64(d) * 65_535.0).round()'
+
+refused "$bad_widen" u16 65_535 Single 'Single(F32(self) / 65_535.0)' "$word"
+refused "$bad_widen" u32 '1 << 31' Int \
+  'rounded_quotient(Int(self), 128)' 'rounded_quotient(n * 128, d)'
+refused "$bad_widen" u8 100 Int \
+  'rounded_quotient(Int(self) * 255, 100)' 'rounded_quotient(n * 100, d * 255)'
