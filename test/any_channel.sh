@@ -97,7 +97,7 @@ arithmetic Fixed
 arithmetic Places
 
 cat > src/answers.stet <<'END'
-import local/composite { Mode, Premultiplied }
+import local/composite { Layer, Mode, Premultiplied, flatten }
 import ./channels { Own, Rounding, Unrounded }
 
 fn grey<W: Rounding, n, top>(level: Int, alpha: Int) -> Premultiplied<Own<W, n, top>> {
@@ -131,6 +131,29 @@ fn check_pair<W: Rounding, n, top>(
   }
 }
 
+// A grey's complement dodges it to white and burns it to black, and the next layer spares those.
+fn check_complement<W: Rounding, n, top>(level: Int) {
+  (base, light) = (grey<W, n, top>(level, n), grey<W, n, top>(n - level, n))
+  (black, white) = (grey<W, n, top>(0, n), grey<W, n, top>(n, n))
+  (dodge, burn) = (Mode.colour_dodge, Mode.colour_burn)
+  for (mode, wanted, next_mode, next) in [(dodge, white, burn, black), (burn, black, dodge, white)] {
+    layers = [Layer(:premultiplied(light), mode: mode), Layer(:premultiplied(next), mode: next_mode)]
+    if light.blend(base, mode) != wanted or flatten(layers, base) != wanted {
+      panic("the complement of {level} doesn't clip in {mode.name}")
+    }
+  }
+}
+
+fn check_grey<W: Rounding, n, top>(colour: Premultiplied<Own<W, n, top>>) {
+  if colour.faded(Own<W, n, top>.full) != colour { panic("fading by full changes {colour}") }
+  if colour.straight().premultiplied() != colour { panic("making {colour} straight loses it") }
+
+  converted = colour.converted<Unrounded<4_294_967_295>>().red.count
+  if (converted - F64(colour.red.count) / F64(n) * 4_294_967_295.0).abs() > 1e-5 {
+    panic("{colour} is converted to {converted}")
+  }
+}
+
 pub fn check<W: Rounding, n, top>() {
   var greys = List<Premultiplied<Own<W, n, top>>>()
   for alpha in [1, 7, n / 3, n / 2, n - 1, n] {
@@ -140,7 +163,13 @@ pub fn check<W: Rounding, n, top>() {
   }
 
   for source in greys {
+    check_grey(source)
     for backdrop in greys { check_pair(source, backdrop) }
+  }
+
+  for level in 1..100 {
+    check_complement<W, n, top>(level)
+    check_complement<W, n, top>(n - level)
   }
 }
 END
@@ -164,6 +193,9 @@ END
 
 for wide in Int F64 channels.Single channels.Fixed channels.Places; do
   for steps in 65_536 100 16_777_215; do try $wide $steps $steps; done
+  for steps in 100 65_535 2_147_483_648; do
+    for top in 1 255 65_536; do try $wide $steps $top; done
+  done
 done
 
 cat > src/main.stet <<END
