@@ -17,7 +17,7 @@ pub trait Channel: Plain + Ordered {
   const fits_wide: Bool = refuse_if_any(objection_to<Self>())
 
   // How far this is above `zero`, in any unit that makes `full` from 1 to 2^24 in Int, or from 1 to
-  // 1e70 in F64.
+  // 1e70 in F64. It may round as a division in F64 does, and no more.
   widen(self) -> Self.Wide uses nothing
 
   // The channel whose `widen()` is nearest to numerator / denominator. The denominator is positive,

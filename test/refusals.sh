@@ -103,3 +103,25 @@ refused "$bad_widen" u32 '1 << 31' Int \
   'rounded_quotient(Int(self), 128)' 'rounded_quotient(n * 128, d)'
 refused "$bad_widen" u8 100 Int \
   'rounded_quotient(Int(self) * 255, 100)' 'rounded_quotient(n * 100, d * 255)'
+
+# These round down, round in F32 on the way to F64, follow a curve, and leave in their zero.
+refused "$bad_widen" u32 '1 << 31' Int 'Int(self) >> 7' 'rounded_quotient(n * 128, d)'
+refused "$bad_widen" u32 0xffff_ffff Int 'Int(self) >> 8' 'rounded_quotient(n, d) << 8'
+refused "$bad_widen" u16 65_535 F64 'F64(F32(self) / 65_535.0)' "$word"
+refused "$bad_widen" u8 255 Int 'Int(self) * Int(self)' '(F64(n) / F64(d)).sqrt().round()'
+refused "$bad_widen" u8 219 Int 'Int(self) + 16' 'rounded_quotient(n, d) - 16'
+
+# Only one of this channel's steps is out of line.
+refused "$bad_widen" u16 256 Int \
+  'rounded_quotient(Int(self) * 65_535, 256)' 'rounded_quotient(n * 256, d * 65_535)'
+
+# A float's widen mustn't round either.
+accepted F32 100.0 F64 'F64(self) / 100.0' 'n / d * 100.0'
+refused "$bad_widen" F32 100.0 F64 'F64(F32(self) / 100.0)' 'n / d * 100.0'
+refused "$bad_widen" F64 1.0 F64 'F64(F32(self))' 'n / d'
+refused "$bad_widen" F32 1.0 Int 'Int((F64(self) * 16_777_216.0).round())' \
+  'F64(n) / F64(d) / 16_777_216.0'
+
+# This float has 11 bits, and is no fainter than 2^-24. Its steps are uneven, but it widens exactly.
+accepted F32 1.0 F64 'F64(self)' \
+  '(n / d).ldexp(min(11 - (n / d).frexp().1, 24)).round().ldexp(max((n / d).frexp().1 - 11, -24))'
