@@ -1,6 +1,7 @@
 // Colour burn spares only white, and colour dodge only black. So in a stack, the least error at
 // either end of the range can become the whole range.
-import composite { Channel, Layer, Mode, Premultiplied, Straight, flatten }
+import composite { Channel, Layer, Mode, Premultiplied, Straight, flatten, flatten_straight }
+import ./alphas { Normalised }
 import ./any_stack { Drawn }
 import ./own_channels { Deep, TwentyFourBit, Video }
 import ./rounding { Steps }
@@ -62,6 +63,55 @@ test "a dodge or a burn that only just clips gives white or black, and one step 
   expect_all_only_just_clip<Deep>()
   expect_all_only_just_clip<Unit<255>>()
   expect_all_only_just_clip<Unit<16_777_215>>()
+}
+
+// A 24-bit channel that widens to the range of a 32-bit one, so its steps are large, and not whole.
+type Stretched = distinct u32
+
+Stretched is Channel {
+  Wide = F64
+  zero = 0
+  full = 10_000_000
+  fn widen(self) -> F64 { F64(self) / 10_000_000.0 * 4_294_967_295.0 }
+  fn nearest(numerator: F64, denominator: F64) -> Stretched {
+    Stretched(u32((numerator / denominator / 4_294_967_295.0 * 10_000_000.0).round()))
+  }
+}
+
+Stretched is Drawn {
+  steps = 10_000_000
+  fn at(position: F64) -> Stretched { Stretched(u32(position)) }
+}
+
+test "a stack only just clips in the same way if the steps widen to large fractions" {
+  expect_all_only_just_clip<Stretched>()
+}
+
+fn unit_grey<n>(count: Int, alpha: Int) -> Premultiplied<Unit<n>> {
+  level = Unit<n> { count }
+  Premultiplied { red: level, green: level, blue: level, alpha: Unit<n> { count: alpha } }
+}
+
+test "a blend that only just clips gives white or black, though widening rounds" {
+  for source in 5..=100 by 5 {
+    for backdrop in 5..=100 by 5 {
+      light = unit_grey<100>(source / 5, source)
+      dodged = light.blend(unit_grey<100>(backdrop / 5 * 4, backdrop), :colour_dodge, :source_in)
+      expect dodged.red == dodged.alpha
+    }
+  }
+
+  for g in 1..=100 {
+    (dark, bright) = (grey<Unit<4_000_000_000>>(F64(g)), grey<Unit<4_000_000_000>>(4e9 - F64(g)))
+    expect bright.blend(dark, :colour_dodge).red.count == 4_000_000_000
+    expect dark.blend(bright, :colour_burn).red.count == 0
+  }
+}
+
+test "a black stays black when it's made straight, though its alpha widens to nothing" {
+  faint = Premultiplied<Normalised> { red: 0.0, green: 0.0, blue: 0.0, alpha: 5e-324 }
+  black = Straight<Normalised> { red: 0.0, green: 0.0, blue: 0.0, alpha: 5e-324 }
+  expect faint.straight() == black and flatten_straight([], faint) == black
 }
 
 test "a dodge that falls short of clipping by 1 / full of a step doesn't clip" {
