@@ -144,6 +144,14 @@ fn check_complement<W: Rounding, n, top>(level: Int) {
   }
 }
 
+// With source-in, so do translucent ones, even if the answer's alpha is halfway between two steps.
+fn check_translucent_complement<W: Rounding, n, top>(fifth: Int) {
+  (base, light) = (grey<W, n, top>(4 * fifth, 5 * fifth), grey<W, n, top>(n / 10, n / 10 * 5))
+  (dodged, burnt) =
+    (light.blend(base, :colour_dodge, :source_in), light.blend(base, :colour_burn, :source_in))
+  if dodged.red != dodged.alpha or burnt.red.count != 0 { panic("{light} doesn't clip {base}") }
+}
+
 fn check_grey<W: Rounding, n, top>(colour: Premultiplied<Own<W, n, top>>) {
   if colour.faded(Own<W, n, top>.full) != colour { panic("fading by full changes {colour}") }
   if colour.straight().premultiplied() != colour { panic("making {colour} straight loses it") }
@@ -171,6 +179,8 @@ pub fn check<W: Rounding, n, top>() {
     check_complement<W, n, top>(level)
     check_complement<W, n, top>(n - level)
   }
+
+  for fifth in 1..=20 { check_translucent_complement<W, n, top>(fifth) }
 }
 END
 
@@ -193,8 +203,8 @@ END
 
 for wide in Int F64 channels.Single channels.Fixed channels.Places; do
   for steps in 65_536 100 16_777_215; do try $wide $steps $steps; done
-  for steps in 100 65_535 2_147_483_648; do
-    for top in 1 255 65_536; do try $wide $steps $top; done
+  for steps in 100 65_535 10_000_000 2_147_483_648 4_000_000_000; do
+    for top in 1 255 16_777_216; do try $wide $steps $top; done
   done
 done
 
