@@ -60,7 +60,7 @@
 - In a stack, a difference under 1e-20 of what was subtracted counts as zero, even in a float.
 - For a stack's burn and dodge, "a thousandth of a step" is of the straight colour. A channel counts
   as an integer if 1e-30 of its full rounds to zero, so a user's 16-bit float does too.
-- In a stack, if an integer's steps widen to fractions, a burn or a dodge clips if it would with
-  a backdrop that's 4.5e-16 of full further on.
+- In a stack, if an integer's steps widen to fractions, or are scaled past 2^53, a burn or a dodge
+  clips if it would with a backdrop that's 4.5e-16 of full further on.
 - Converting takes a channel's value from its `widen`. If that rounds, as dividing by 100 does, a
   step that should be exactly on a half or a threshold can just miss it, and go either way.

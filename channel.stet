@@ -16,6 +16,9 @@ pub trait Channel: Plain + Ordered {
   // the rules here, so that it can't work for some colours and modes, and fail for others.
   const fits_wide: Bool = refuse_if_any(objection_to<Self>())
 
+  // Leave this out too. It's what an integer's step widens to, if widening may round.
+  const inexact_step: F64? = if Self.fits_wide { inexact_step_of<Self>() } else { none }
+
   // How far this is above `zero`, in any unit that makes `full` from 1 to 2^24 in Int, or from 1 to
   // 1e70 in F64. It may round as a division in F64 does, and no more.
   widen(self) -> Self.Wide uses nothing

@@ -115,6 +115,9 @@ inline fn divide<C: Channel>(part: C, whole: C) -> C {
   claim C.zero <= result <= C.full
 
   if whole == C.full { return part }
+
+  // A user's float can widen to nothing, and black would then be taken for white.
+  if whole.widen() == 0 and part == C.zero { return part }
   saturating_nearest<C>(part.widen().times(C.full.widen()), whole.widen())
 }
 

@@ -82,7 +82,10 @@ inline fn colour_dodge<C: Channel>(light: Tone<C>, base: Tone<C>) -> C.Wide {
 
   if base.value() == 0 { return 0 }
   lit = base.value().times(light.alpha())
-  if lit >= light.headroom().times(base.alpha()) { return light.alpha().times(base.alpha()) }
+  if lit >= light.headroom().times(base.alpha()) or are_inexact_complements(light, base) {
+    return light.alpha().times(base.alpha())
+  }
+
   light.alpha().times_fraction_before_rounding(lit, light.headroom(), C.full.widen())
 }
 
@@ -94,12 +97,22 @@ inline fn colour_burn<C: Channel>(light: Tone<C>, base: Tone<C>) -> C.Wide {
   if base.headroom() == 0 { return light.alpha().times(base.alpha()) }
   burnt = base.headroom().times(light.alpha())
   lit = light.value().times(base.alpha())
-  if burnt >= lit { return 0 }
+  if burnt >= lit or are_inexact_complements(light, base) { return 0 }
   prove base.headroom() >= 0
   prove 0 <= burnt and lit <= light.value().times(C.full.widen())
   prove 0 <= lit - burnt <= lit and light.value() > 0
   light.alpha().times_fraction_before_rounding(lit - burnt, light.value(), C.full.widen())
 }
+
+// Two straight levels that add up to 1 only just clip, which a `widen` that rounds can hide. So
+// for such an integer, this counts their steps.
+inline fn are_inexact_complements<C: Channel>(light: Tone<C>, base: Tone<C>) -> Bool {
+  step = C.inexact_step else return false
+  count_of(base.value(), step) * count_of(light.alpha(), step)
+    == count_of(light.headroom(), step) * count_of(base.alpha(), step)
+}
+
+inline fn count_of(wide: any Number, step: F64) -> F64 { (F64(wide) * (1.0 / step) + 0.5).floor() }
 
 // Multiplies if the light is in the darker half of its range, and screens if it's in the brighter.
 inline fn hard_light<C: Channel>(light: Tone<C>, base: Tone<C>) -> C.Wide {

@@ -44,12 +44,16 @@ const most_steps_in_f32 = 65_536.0
 const trial_points: List<F64> =
   List.filled_by(100, i => (F64(i) * 0.618_033_988_749_895).floor_mod(1.0)) + [0.5, 1.0]
 
+fn trial_gaps<C: Channel>() -> List<Gap<C>> {
+  trial_points.map(point => Gap<C>.around(F64(C.full.widen()) * point))
+}
+
 fn fault_in<C: Channel>() -> Text? {
   // This comes first, since finding any other channel takes `times`.
   if not multiplies(C.full, C.full, F64(F32.epsilon())) { return bad_times }
 
   full = F64(C.full.widen())
-  trials = trial_points.map(point => Gap<C>.around(full * point))
+  trials = trial_gaps<C>()
   suits_f32 = step_of<C>() is some(step) and full / step <= most_steps_in_f32
   error = if suits_f32 { F64(F32.epsilon()) } else { f64_error }
   for gap in trials {
@@ -118,4 +122,12 @@ fn step_of<C: Channel>() -> F64? {
   full = F64(C.full.widen())
   (first, last) = (Gap<C>.around(0.0).width(), Gap<C>.around(full).width())
   if first > full * 1e-30 and last <= first * 2.0 + full * f64_error { first } else { none }
+}
+
+// The same, but none if the steps widen to whole numbers that an F64 holds, or to their own count.
+fn inexact_step_of<C: Channel>() -> F64? {
+  step = try step_of<C>()
+  levels = trial_gaps<C>().map(gap => F64(gap.above.widen()))
+  is_inexact = levels.any(level => level != level.floor() or (step > 1.0 and level + 1.0 == level))
+  if is_inexact { step } else { none }
 }

@@ -65,9 +65,7 @@ inline fn is_spared<C: Channel>(distance: Precise) -> Bool {
 // as they do if it divides by 255, then the last digit of a shortfall is only that rounding.
 inline fn clips<C: Channel>(shortfall: Precise) -> Bool {
   if shortfall == precise.zero { return true }
-  shortfall.high <= level_of(C.full).high * 2.0 * F64.epsilon()
-    and is_integer<C>()
-    and nearest_to_float<C>(0.25) != C.zero
+  C.inexact_step is not none and shortfall.high <= level_of(C.full).high * 2.0 * F64.epsilon()
 }
 
 // A channel doesn't say which it is, but a float can be far fainter than any integer.
