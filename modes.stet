@@ -28,12 +28,14 @@ internal inline fn Tone.new(value: C, alpha: C) -> Tone<C> {
 }
 
 inline fn Tone.value(self) -> C.Wide {
+  claim identical(result, @channel.widen())
   claim 0 <= result <= C.full.widen() and result <= @alpha()
 
   @channel.widen()
 }
 
 inline fn Tone.alpha(self) -> C.Wide {
+  claim identical(result, @colour_alpha.widen())
   claim 0 < result <= C.full.widen()
 
   @colour_alpha.widen()

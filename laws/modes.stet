@@ -137,7 +137,7 @@ proof fn overlap_is_ready_to_round<C: Channel of Int>(mode: Mode, s: C, sa: C, d
   spec overlap = mode.overlap(Tone(s, sa), Tone(d, da))
   spec exact = exact_overlap(mode, s.widen(), sa.widen(), d.widen(), da.widen())
 
-  claim is_ready_to_round(overlap, exact, C.full.widen())
+  claim is_ready_to_round(overlap, exact, C.full.widen()) by { cases mode }
   claim overlap <= sa.widen() * da.widen()
 
   proof overlap_is_at_most_white(mode, s.widen(), sa.widen(), d.widen(), da.widen())
