@@ -1,9 +1,9 @@
 # Notes
 
 ## Open questions
-- Should a translucent premultiplied white be dithered? The rule for dither would take one that's
-  100.6 in bytes to a red of 100 and an alpha of 101, which is a grey, and rule 8 forbids that. So
-  for now a channel that equals its alpha goes wherever the alpha does, at any threshold.
+- Should an integer of over 24 bits be refused if its `widen` divides in `F64`? In 32 bits, a dodge
+  or burn by a nearly white or black source can then be hundreds of steps off. Such a type was
+  already tested, and has to stay accepted with its answers, so for now README.md gives the error.
 
 ## Rules that must always hold
 1. Laying a fully transparent colour over another changes nothing, in any blend mode. Only the

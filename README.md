@@ -177,6 +177,32 @@ suits a full of up to 2^24 (16,777,216), once it's widened. Beyond that, use `F6
 supplied too, and suits one from 1 to 1e70. A channel that's above its limit doesn't compile, and
 nor does one whose full widens to less than 1, in any arithmetic.
 
+**The rule: `widen` is how far a channel is above zero, times a fixed number, and `times` is the
+plain product. Neither rounds by more than a `*` or `/` or two in `F64` would.** The one exception
+is that `times` may round as `F32` does, for an integer channel of up to 65,536 steps.
+
+So an integer can widen to its count of steps, which is best, or divide that in `F64`. It can't
+divide in `F32`, round to a whole number, follow a curve, or use fixed-point arithmetic. A
+fixed-point channel works if it widens to its raw count in `Int`. A float needs 64-bit arithmetic.
+
+The compiler tries your type at about a hundred values. If one breaks the rule, it refuses the type,
+and says what to change. It also stops if your code panics there, as it does if `Wide` can't hold
+the products, which go up to four times the square of full. **It can't check these,** so read your
+type for them:
+- That the rule holds at the values in between, and at any that `nearest` never gives. So it misses
+  a `widen` that drops low bits if `nearest` leaves those zero too, and a curve in an `F64` channel.
+- Anything about `widen`'s steps, if `nearest` takes 0 to below zero. Rounding black then panics.
+- That `nearest` always gives the nearest channel, and that your arithmetic's other members do what
+  channel.stet says, without overflowing or underflowing on the way.
+
+A type that meets the rule is as accurate as the rest of this page says, apart from its own rounding:
+- Arithmetic in floats can put an integer's answer a further 1e-15 of full off, or 5e-7 with `F32`,
+  which is 0.03 of a 16-bit step. So a half may go either way.
+- A `widen` that rounds moves a channel by up to 2.3e-16 of itself, and answers are worked out from
+  that. So is a stack of an integer of over 53 bits. Dodge and burn magnify this, as they do any
+  error. For an integer, one of them can be a further steps² × 5e-16 steps off, which is 0.000002
+  in 16 bits and 0.14 in 24, but **thousands in 32 bits, so have such a channel widen to its count.**
+
 For other arithmetic, make a distinct number that is `Arithmetic`, as tests/own_channels.tests does.
 If that has a limit, give it an `objection_as_full`. `flatten` has to search for each channel of its
 answer, unless you give it a `quotient_to_round` too.
@@ -305,7 +331,8 @@ package's claims, whatever the type, and test/own_claims.sh releases programs th
 - The exact alphas are tested in every mode, for the supplied types and five such as a user would
   write. So is that white on white is exactly that alpha, in the modes that leave it white.
 - test/limits.sh checks that a channel above the limit of `Int` or `F64` doesn't compile, nor one
-  whose full widens to less than 1.
+  whose full widens to less than 1. test/refusals.sh does so for ways to break the rule for channel
+  types, and test/any_channel.sh checks that each of 90 integer types is either refused or right.
 - Nothing is proved of your own channel type. The tests have ones with from 1 to 2^32 - 1 steps, a
   zero that isn't 0, and arithmetic of their own, and floats whose full isn't 1. Each colour's range
   is checked as it's made, so a faulty type can panic or give a wrong colour, but never an

@@ -1,5 +1,8 @@
 # Reviews
 
+Bugs 1 to 4 below are closed, and so is the percentage that widens to the nearest byte. The owner
+has kept the first review's four known gaps.
+
 ## 2027-01-06, of commit 9dd82b9
 
 **No bug was found with `u8`, `u16`, `F32` or `F64`.** There are two with users' own types.
