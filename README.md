@@ -195,13 +195,13 @@ type for them:
 - That `nearest` always gives the nearest channel, and that your arithmetic's other members do what
   channel.stet says, without overflowing or underflowing on the way.
 
-A type that meets the rule is as accurate as the rest of this page says, apart from its own rounding:
+A type that meets the rule is as accurate as this page says, apart from its own rounding:
 - Arithmetic in floats can put an integer's answer a further 1e-15 of full off, or 5e-7 with `F32`,
   which is 0.03 of a 16-bit step. So a half may go either way.
 - A `widen` that rounds moves a channel by up to 2.3e-16 of itself, and answers are worked out from
   that. So is a stack of an integer of over 53 bits. Dodge and burn magnify this, as they do any
   error. For an integer, one of them can be a further steps² × 5e-16 steps off, which is 0.000002
-  in 16 bits and 0.14 in 24, but **thousands in 32 bits, so have such a channel widen to its count.**
+  in 16 bits and 0.14 in 24, but **thousands in 32 bits, so have such a type widen to its count.**
 
 For other arithmetic, make a distinct number that is `Arithmetic`, as tests/own_channels.tests does.
 If that has a limit, give it an `objection_as_full`. `flatten` has to search for each channel of its

@@ -39,8 +39,8 @@ const f64_error = 4e-15
 // Up to this many steps, F32's roundings add up to a thirtieth of one at most.
 const most_steps_in_f32 = 65_536.0
 
-// The fractions of full that a type is tried at. Evenly spaced ones could keep time with its steps,
-// and so miss all the narrow ones. Multiples of the golden ratio can't.
+// The fractions of full that a type is tried at. Evenly spaced ones could keep time with its
+// steps, and so miss all the narrow ones. Multiples of the golden ratio can't.
 const trial_points: List<F64> =
   List.filled_by(100, i => (F64(i) * 0.618_033_988_749_895).floor_mod(1.0)) + [0.5, 1.0]
 

@@ -136,8 +136,8 @@ fn check_complement<W: Rounding, n, top>(level: Int) {
   (base, light) = (grey<W, n, top>(level, n), grey<W, n, top>(n - level, n))
   (black, white) = (grey<W, n, top>(0, n), grey<W, n, top>(n, n))
   (dodge, burn) = (Mode.colour_dodge, Mode.colour_burn)
-  for (mode, wanted, next_mode, next) in [(dodge, white, burn, black), (burn, black, dodge, white)] {
-    layers = [Layer(:premultiplied(light), mode: mode), Layer(:premultiplied(next), mode: next_mode)]
+  for (mode, wanted, then, next) in [(dodge, white, burn, black), (burn, black, dodge, white)] {
+    layers = [Layer(:premultiplied(light), mode: mode), Layer(:premultiplied(next), mode: then)]
     if light.blend(base, mode) != wanted or flatten(layers, base) != wanted {
       panic("the complement of {level} doesn't clip in {mode.name}")
     }
