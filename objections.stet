@@ -30,8 +30,8 @@ const bad_widen: Text = "A channel's `widen` has to be in proportion to how far 
   + "else nearest doesn't give the nearest channel."
 
 const advice: Text = "For an integer, have widen give its count of steps above zero, and nearest "
-  + "round the quotient to the nearest count. Use Int as its Wide for up to 2^24 steps, and F64 for "
-  + "more. For a float, use F64 as its Wide, and do all the work of widen and nearest in F64."
+  + "round the quotient to the nearest count. Use Int as its Wide for up to 2^24 steps, and F64 "
+  + "for more. For a float, use F64 as its Wide, and do all the work of widen and nearest in F64."
 
 // A few roundings in F64 add up to less than this part of a number.
 const f64_error = 4e-15
