@@ -31,10 +31,13 @@ const bad_widen: Text = "A channel's `widen` has to be in proportion to how far 
 
 const advice: Text = "For an integer, have widen give its count of steps above zero, and nearest "
   + "round the quotient to the nearest count. Use Int as its Wide for up to 2^24 steps, and F64 "
-  + "for more. For a float, use F64 as its Wide, and do all the work of widen and nearest in F64."
+  + "for more. For a float, use F64 as its Wide, and do all the work of widen and nearest in F64. "
+  + "Have widen subtract its zero before any scaling, and nearest add it last, and round once."
 
 // A few roundings in F64 add up to less than this part of a number.
 const f64_error = 4e-15
+
+const f32_error = F64(F32.epsilon())
 
 // Up to this many steps, F32's roundings add up to a thirtieth of one at most.
 const most_steps_in_f32 = 65_536.0
@@ -44,18 +47,19 @@ const most_steps_in_f32 = 65_536.0
 const trial_points: List<F64> =
   List.filled_by(100, i => (F64(i) * 0.618_033_988_749_895).floor_mod(1.0)) + [0.5, 1.0]
 
+// These are in order, from zero to full.
 fn trial_gaps<C: Channel>() -> List<Gap<C>> {
-  trial_points.map(point => Gap<C>.around(F64(C.full.widen()) * point))
+  trial_points.sorted().map(point => Gap<C>.around(F64(C.full.widen()) * point))
 }
 
 fn fault_in<C: Channel>() -> Text? {
   // This comes first, since finding any other channel takes `times`.
-  if not multiplies(C.full, C.full, F64(F32.epsilon())) { return bad_times }
+  if not multiplies(C.full, C.full, f32_error) { return bad_times }
 
   full = F64(C.full.widen())
   trials = trial_gaps<C>()
-  suits_f32 = step_of<C>() is some(step) and full / step <= most_steps_in_f32
-  error = if suits_f32 { F64(F32.epsilon()) } else { f64_error }
+  suits_f32 = step_of(trials, f32_error) is some(step) and full / step <= most_steps_in_f32
+  error = if suits_f32 { f32_error } else { f64_error }
   for gap in trials {
     if not (multiplies(gap.above, gap.below, error) and multiplies(gap.above, gap.above, error)) {
       return bad_times
@@ -75,22 +79,47 @@ fn widens_evenly<C: Channel>(trials: [Gap<C>]) -> Bool {
   // Such a `nearest` can't find neighbours. It shows itself, since it makes a black panic.
   if C.nearest(0, C.full.widen()) < C.zero { return true }
 
-  full = F64(C.full.widen())
-  (step, last) = (step_of<C>(), Gap<C>.around(full).width())
-  trials.filter(gap => not gap.is_too_fine_to_judge()).all(gap => {
-    (level, width) = (F64(gap.above.widen()), gap.width())
-    misplacement = if step is some(unit) {
-      max((width - unit).abs(), (level - (level / unit).round() * unit).abs())
-    } else {
-      // A float's gaps halve on the way down.
-      (width - last * (width / last).log2().round().exp2()).abs()
-    }
+  noise = F64(C.full.widen()) * f64_error
+  judged = trials.filter(gap => not gap.is_too_fine_to_judge())
+  is_in_proportion = if step_of(trials) is some(step) {
+    judged
+      .map(gap => F64(gap.above.widen()))
+      .all(level => (level - (level / step).round() * step).abs() <= noise)
+  } else {
+    could_be_a_float(trials.map(gap => gap.width()), noise)
+  }
 
-    misplacement <= full * f64_error
-      and gap.below < gap.above
+  is_in_proportion and judged.all(gap => {
+    gap.below < gap.above
       and rounds_back(gap.below, gap.above)
       and rounds_back(gap.above, gap.below)
   })
+}
+
+// Whether some float has gaps like these, from its zero to its full.
+fn could_be_a_float(widths: [F64], noise: F64) -> Bool {
+  [first, .., last] = widths else panic("there are trials")
+  [finest, .., widest] = widths.sorted() else panic("there are trials")
+
+  // Each is a half, a quarter or some other whole fraction of the widest.
+  if widths.any(width => (width - widest / (widest / width).round()).abs() > noise) { return false }
+
+  // So are gaps of 1 and 2, which an integer has if its `widen` rounds. The rest tells those apart.
+  if max(first, last) > min(first, last) * 2.5 { return true }
+
+  // A float's narrow toward 0, which may be at either end, between them or beyond them.
+  var is_growing = false
+  for i in 1..widths.size {
+    if widths[i] > widths[i - 1] + noise { is_growing = true }
+    if widths[i] < widths[i - 1] - noise and is_growing { return false }
+  }
+
+  if finest >= min(first, last) - noise { return true }
+
+  // If it's between them, the narrower gaps take up at least finest / widest of the range. The
+  // trials find over half of that share.
+  narrower = widths.count(width => width < widest * 0.75)
+  F64(narrower) / F64(widths.size) >= finest / widest / 2.0
 }
 
 // Whether F64's rounding or underflow could move a channel a quarter of the way across.
@@ -117,17 +146,19 @@ fn Gap.multiplies_exactly(self) -> Bool {
   high.times(high) - high.times(low) == high.times(high - low)
 }
 
-// What an integer's first step widens to, or none for a float, whose gaps grow on the way to full.
-fn step_of<C: Channel>() -> F64? {
-  full = F64(C.full.widen())
-  (first, last) = (Gap<C>.around(0.0).width(), Gap<C>.around(full).width())
-  if first > full * 1e-30 and last <= first * 2.0 + full * f64_error { first } else { none }
+// What a step widens to, or none if they differ, as a float's do. But a float that keeps away from
+// 0, or whose gaps are too fine to tell apart, may look just like an integer.
+fn step_of<C: Channel>(trials: [Gap<C>], error: F64 = f64_error) -> F64? {
+  (full, first) = (F64(C.full.widen()), trials[0].width())
+  is_even = trials.all(gap => (gap.width() - first).abs() <= full * error)
+  if first > full * 1e-30 and is_even { first } else { none }
 }
 
 // The same, but none if the steps widen to whole numbers that an F64 holds, or to their own count.
 fn inexact_step_of<C: Channel>() -> F64? {
-  step = try step_of<C>()
-  levels = trial_gaps<C>().map(gap => F64(gap.above.widen()))
+  trials = trial_gaps<C>()
+  step = try step_of(trials)
+  levels = trials.map(gap => F64(gap.above.widen()))
   is_inexact = levels.any(level => level != level.floor() or (step > 1.0 and level + 1.0 == level))
   if is_inexact { step } else { none }
 }

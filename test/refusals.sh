@@ -46,7 +46,7 @@ float_arithmetic Single F32 false
 float_arithmetic Boastful F64 true
 
 # Runs a program with a channel called Own. The arguments are the type that it's stored in, its
-# full, its Wide, the body of `widen`, and what `nearest` makes of n and d.
+# full, its Wide, the body of `widen`, what `nearest` makes of n and d, and its zero if it isn't 0.
 run() {
   cat > src/main.stet <<END
 import local/composite { Channel, rounded_quotient }
@@ -56,7 +56,7 @@ type Own = distinct $1
 
 Own is Channel {
   Wide = $3
-  zero = 0
+  zero = ${6:-0}
   full = $2
   fn widen(self) -> $3 { $4 }
   fn nearest(n: $3, d: $3) -> Own { Own($1($5)) }
@@ -125,3 +125,27 @@ refused "$bad_widen" F32 1.0 Int 'Int((F64(self) * 16_777_216.0).round())' \
 # This float has 11 bits, and is no fainter than 2^-24. Its steps are uneven, but it widens exactly.
 accepted F32 1.0 F64 'F64(self)' \
   '(n / d).ldexp(min(11 - (n / d).frexp().1, 24)).round().ldexp(max((n / d).frexp().1 - 11, -24))'
+
+# This one has three decimal digits, so its gaps grow tenfold.
+places='F64.powi(10.0, 2 - Int(max(n / d, 1e-3).log10().floor()))'
+accepted F64 1.0 F64 'F64(self)' "(n / d * $places).round() / $places"
+
+# These integers have gaps of 1 and 2, as a float can, but not in a float's order. In the last two,
+# only the middle step is out of line.
+for top in 190 102 201; do
+  refused "$bad_widen" u8 101 Int \
+    "rounded_quotient(Int(self) * $top, 101)" "rounded_quotient(n * 101, d * $top)"
+done
+
+# A float whose zero isn't 0 is held to the same rule. These round in F32, follow a curve, leave in
+# their zero, and use F32's arithmetic.
+for range in '-1.0 1.0' '20.0 40.0' '-100.0 0.0' '1023.0 1025.0'; do
+  zero=${range% *} full=${range#* }
+  accepted F32 $full F64 "F64(self) - ($zero)" "n / d + ($zero)" $zero
+  refused "$bad_widen.*subtract its zero" F32 $full F64 \
+    "F64((F32(self) - ($zero)) * 1.1)" "n / d / 1.1 + ($zero)" $zero
+  refused "$bad_widen" F32 $full F64 \
+    "(F64(self) - ($zero)).powi(2)" "(n / d).sqrt() + ($zero)" $zero
+  refused "$bad_widen" F32 $full F64 'F64(self) + 200.0' 'n / d - 200.0' $zero
+  refused "$bad_times" F32 $full Single "Single(F32(self) - ($zero))" "F32(n / d) + ($zero)" $zero
+done
