@@ -84,3 +84,28 @@ test "a float whose zero is above 0 multiplies" {
   middle = grey<Pressure>(1_025.0)
   expect middle.blend(middle, :multiply) == grey<Pressure>(1_022.5)
 }
+
+// In these two, rounding can take `nearest` just past full.
+type Cryostat {}
+
+Cryostat is Range {
+  ends = (-271.1, 24.3)
+  fn stored(value: F64) -> F64 { value }
+}
+
+type Polar {}
+
+Polar is Range {
+  ends = (-67.6, 15.4)
+  unit = 0.7
+  fn stored(value: F64) -> F64 { value }
+}
+
+test "a colour that's all but white is made straight or converted, and stays in range" {
+  veil = rgba<Cryostat>(-70.766_870_075_189_71, -271.1, -271.1, -70.766_870_075_189_7)
+  expect veil.straight().red.value == 24.3
+
+  bright = premultiplied(F64.nextafter(1.0, 0.0), 0.0, 0.0, 1.0)
+  expect bright.converted<Offset<Polar>>().red.value == 15.4
+  expect bright.straight().converted<Offset<Polar>>().red.value == 15.4
+}
