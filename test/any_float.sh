@@ -12,7 +12,7 @@ cd "$folder/painter"
 stet add "$package" local/composite
 
 cat > src/answers.stet <<'END'
-import local/composite { Channel, Layer, Mode, Premultiplied, flatten }
+import local/composite { Channel, Layer, Mode, Premultiplied, flatten, flatten_straight }
 
 pub trait Measured: Channel {
   const epsilon: F64
@@ -65,6 +65,24 @@ fn check_pair<C: Measured>(source: Premultiplied<C>, backdrop: Premultiplied<C>)
   }
 }
 
+// Rounding mustn't take any call's answer past full, which would panic.
+fn check_nearly_white<C: Measured>(alpha: F64, level: F64) {
+  (veil, bright) = (grey(at<C>(level * alpha), at<C>(alpha)), grey(level, level))
+  stacked = flatten_straight([Layer(:premultiplied(veil))], Premultiplied<C>.transparent())
+  for paint in [veil.straight(), stacked] {
+    if not is_near(grey(paint.red, C.full), grey(plain(veil).straight().red, 1.0), 1.0) {
+      panic("{plain(veil)} is made straight as {paint.red.value()}")
+    }
+  }
+
+  converted = bright.converted<C>()
+  for actual in [converted, converted.over(converted), converted.faded(converted.alpha)] {
+    if actual.red != actual.alpha { panic("{bright} doesn't stay white") }
+  }
+
+  if not is_near(converted, bright, 1.0) { panic("{bright} is converted to {plain(converted)}") }
+}
+
 pub fn check<C: Measured>() {
   var greys = List<Premultiplied<C>>()
   for alpha in [1e-6, 0.3, 1.0] {
@@ -75,6 +93,12 @@ pub fn check<C: Measured>() {
 
   for source in greys {
     for backdrop in greys { check_pair(source, backdrop) }
+  }
+
+  for percent in 1..=100 {
+    for short in 1..=4 {
+      check_nearly_white<C>(F64(percent) / 100.0, 1.0 - F64(short) * F64.epsilon() / 2.0)
+    }
   }
 }
 
@@ -129,6 +153,11 @@ ranges check -1.0:1.0 -160.0:240.0 -1350.0:150.0 20.0:40.0 1020.0:1030.0 -0.5:0.
 
 # These have an end that's tiny, huge or one step past a power of two, or have very few steps.
 ranges check 1e-20:1.0 -1.0:1e-20 -3e38:3e38 1.0:2.0000002 -2.0000002:-1.0 16777215.0:16777218.0
+
+# Subtracting the zero from these fulls rounds up, so adding it again overshoots.
+ranges check -271.1:24.3 -183.8:94.3 -40.7:137.1 -1.0:-1e-20
+channel check F64 213.6 487.3 0.7
+channel check F32 -108.0 0.0 0.7
 
 # Checking answers takes a while to compile, so the rest are only built.
 ranges build $(
