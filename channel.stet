@@ -24,7 +24,8 @@ pub trait Channel: Plain + Ordered {
   widen(self) -> Self.Wide uses nothing
 
   // The channel whose `widen()` is nearest to numerator / denominator. The denominator is positive,
-  // and the quotient is from 0 to `full.widen()`.
+  // and the quotient is from 0 to `full.widen()`. Adding a float's zero may round to just past
+  // full, which is taken as full.
   nearest(numerator: Self.Wide, denominator: Self.Wide) -> Self uses nothing
 }
 
@@ -160,8 +161,9 @@ pub inline fn rounded_quotient(numerator: Int, denominator: Int) -> Int {
 internal inline fn nearest_to_float<C: Channel>(value: F64) -> C {
   if value <= 0.0 { return C.zero }
   if value >= F64(C.full.widen()) { return C.full }
-  (numerator, denominator) = C.Wide.quotient_to_round(value) else return search_for<C>(value)
-  C.nearest(numerator, denominator)
+  (numerator, denominator) =
+    C.Wide.quotient_to_round(value) else return min(search_for<C>(value), C.full)
+  min(C.nearest(numerator, denominator), C.full)
 }
 
 fn search_for<C: Channel>(value: F64) -> C {
