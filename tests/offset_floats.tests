@@ -109,3 +109,10 @@ test "a colour that's all but white is made straight or converted, and stays in 
   expect bright.converted<Offset<Polar>>().red.value == 15.4
   expect bright.straight().converted<Offset<Polar>>().red.value == 15.4
 }
+
+test "a float from -1 to 1 that's nearly white or black isn't spared" {
+  (dark, bright) = (F64(F32(-0.999_999)), F64(F32(0.999_999)))
+  expect stacked<Signed>(dark, [(dark, :multiply), (1.0, :colour_dodge)]) == grey<Signed>(1.0)
+  expect stacked<Signed>(bright, [(bright, :screen), (-1.0, :colour_burn)]) == grey<Signed>(-1.0)
+  expect stacked<Signed>(dark, [(dark, :multiply), (bright, :colour_dodge)]) == grey<Signed>(dark)
+}
