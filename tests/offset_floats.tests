@@ -1,6 +1,11 @@
 // Floats whose zero isn't 0.
 import composite { Channel, Layer, Mode, Premultiplied, flatten }
+import random { Rng }
+import ./any_stack { Drawn, any_colour, any_layers }
 import ./converting { premultiplied }
+import ./exact
+import ./stack_model
+import ./stack_rules
 
 trait Range {
   const ends: (F64, F64)
@@ -21,6 +26,13 @@ Offset<R: Range> is Channel {
   fn widen(self) -> F64 { (@value - R.ends.0) / R.unit }
   fn nearest(numerator: F64, denominator: F64) -> Offset<R> {
     Offset<R> { value: R.stored(numerator / denominator * R.unit + R.ends.0) }
+  }
+}
+
+Offset<R: Range> is Drawn {
+  steps = none
+  fn at(position: F64) -> Offset<R> {
+    Offset<R> { value: min(R.stored(R.ends.0 + position * (R.ends.1 - R.ends.0)), R.ends.1) }
   }
 }
 
@@ -115,4 +127,116 @@ test "a float from -1 to 1 that's nearly white or black isn't spared" {
   expect stacked<Signed>(dark, [(dark, :multiply), (1.0, :colour_dodge)]) == grey<Signed>(1.0)
   expect stacked<Signed>(bright, [(bright, :screen), (-1.0, :colour_burn)]) == grey<Signed>(-1.0)
   expect stacked<Signed>(dark, [(dark, :multiply), (bright, :colour_dodge)]) == grey<Signed>(dark)
+}
+
+// The same range, with a full that widens to 1.
+type Divided<R: Range> {}
+
+Divided<R: Range> is Range {
+  ends = R.ends
+  unit = R.ends.1 - R.ends.0
+  fn stored(value: F64) -> F64 { R.stored(value) }
+}
+
+// The same range, in F64.
+type Double<R: Range> {}
+
+Double<R: Range> is Range {
+  ends = R.ends
+  fn stored(value: F64) -> F64 { value }
+}
+
+// An answer may be off by half a step of an F32.
+fn expect_exact<R: Range>(layers: [Layer<Offset<R>>], backdrop: Premultiplied<Offset<R>>) {
+  allowed = max(R.ends.0.abs(), R.ends.1.abs()) * 6e-8 / (R.ends.1 - R.ends.0)
+  wanted = stack_model.flattened(layers, backdrop)
+  for i, actual in exact.layers(flatten(layers, backdrop)) {
+    expect actual.value.minus(wanted[i].value).abs().float() <= allowed
+    expect actual.alpha.minus(wanted[i].alpha).abs().float() <= allowed
+  }
+}
+
+// Squeezes a grey to far less than a step from black or white, and then lays every mode on it.
+fn expect_squeezed_grey_is_kept<R: Range>(edit rng: Rng) {
+  slight = (1.0 + rng.float()).ldexp(-10 - rng.below(12))
+  for (near, squeeze, count) in [(slight, Mode.multiply, 4), (1.0 - slight, Mode.screen, 2)] {
+    start = grey<R>(Offset<R>.at(near).value)
+    squeezed = List.filled(1 + rng.below(count), Layer(:premultiplied(start), mode: squeeze))
+    light = grey<R>(Offset<R>.at([0.0, 1.0, slight, 1.0 - slight][rng.below(4)]).value)
+    for mode in Mode.all {
+      expect_exact(squeezed + [Layer(:premultiplied(light), mode: mode)], start)
+    }
+  }
+}
+
+test "a stack keeps what's far too faint for such a float to hold" (seed: u64) {
+  var rng = random.new(seed)
+  match rng.below(6) {
+    0 => expect_squeezed_grey_is_kept<Signed>(edit rng)
+    1 => expect_squeezed_grey_is_kept<Lung>(edit rng)
+    2 => expect_squeezed_grey_is_kept<Pressure>(edit rng)
+    3 => expect_squeezed_grey_is_kept<Double<Signed>>(edit rng)
+    4 => expect_squeezed_grey_is_kept<Divided<Thermal>>(edit rng)
+    else => expect_squeezed_grey_is_kept<Divided<Double<Tissue>>>(edit rng)
+  }
+}
+
+fn expect_any_stack<R: Range>(edit rng: Rng) {
+  expect_exact(any_layers<Offset<R>>(edit rng, 1), any_colour<Offset<R>>(edit rng))
+  stack_rules.expect_rules<Offset<R>>(edit rng)
+}
+
+test "any stack of such floats follows the standard, and keeps the rules" (seed: u64) {
+  var rng = random.new(seed)
+  expect_any_stack<Signed>(edit rng)
+  expect_any_stack<Divided<Lung>>(edit rng)
+  expect_any_stack<Cryostat>(edit rng)
+}
+
+// Each stack cancels to exactly white or black, and then has the layer that would show any error.
+// `part` is how far the first grey is above zero.
+fn expect_cancels<R: Range>(part: F64) {
+  (zero, full) = R.ends
+  (base, rest, black, white) = (zero + part, full - part, grey<R>(zero), grey<R>(full))
+  expect stacked<R>(base, [(rest, :colour_dodge), (zero, :colour_burn)]) == white
+  expect stacked<R>(base, [(rest, :colour_burn), (full, :colour_dodge)]) == black
+
+  halved: List<(F64, Mode)> = [
+    ((zero + full) / 2.0, :screen),
+    (full - (full - base) / 2.0, :difference),
+  ]
+  expect stacked<R>(base, halved + [(full, :colour_dodge)]) == black
+
+  burn = Layer(:premultiplied(black), mode: :colour_burn)
+  expect flatten([Layer(:premultiplied(grey<R>(rest)), operator: :plus), burn], grey<R>(base))
+    == white
+
+  (veil, other) = (rgba<R>(base, base, base, base), rgba<R>(rest, rest, rest, rest))
+  expect flatten([Layer(:premultiplied(other), operator: :plus), burn, burn], veil) == white
+}
+
+test "what cancels exactly stays white or black, though widening rounds" {
+  for eighths in 1..160 {
+    expect_cancels<Thermal>(F64(eighths) / 8.0)
+    expect_cancels<Divided<Thermal>>(F64(eighths) / 8.0)
+    expect_cancels<Divided<Tissue>>(F64(eighths) * 2.25)
+    expect_cancels<Divided<Lung>>(F64(eighths) / 1_024.0)
+  }
+}
+
+test "white is still white after its error has been magnified twice" {
+  squeezed: List<(F64, Mode)> = [
+    (240.0 - F64.ldexp(1.0, -16), :screen),
+    (F64.ldexp(1.0, -16) - 160.0, :colour_burn),
+  ]
+  for steps in 1..=100 {
+    part = F64(steps).ldexp(-16)
+    greys = squeezed + [(240.0 - part, :colour_dodge), (-160.0, :colour_burn)]
+    expect stacked<Tissue>(part - 160.0, greys) == grey<Tissue>(240.0)
+  }
+}
+
+test "the difference between two neighbouring F64s doesn't cancel" {
+  greys: List<(F64, Mode)> = [(F64.nextafter(30.0, 40.0), :difference), (40.0, :colour_dodge)]
+  expect stacked<Double<Thermal>>(30.0, greys) == grey<Double<Thermal>>(40.0)
 }

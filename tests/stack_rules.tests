@@ -119,7 +119,7 @@ fn expect_white_and_black_stay<C: Drawn>(edit rng: Rng) {
   expect colour.red == colour.alpha and colour.green == C.zero
 }
 
-fn expect_rules<C: Drawn>(edit rng: Rng) {
+pub fn expect_rules<C: Drawn>(edit rng: Rng) {
   expect_hidden_layers_do_nothing<C>(edit rng)
   expect_transparent_layers_do_nothing<C>(edit rng)
   expect_clipping_keeps_alpha<C>(edit rng)
