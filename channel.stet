@@ -19,6 +19,10 @@ pub trait Channel: Plain + Ordered {
   // Leave this out too. It's what an integer's step widens to, if widening may round.
   const inexact_step: F64? = if Self.fits_wide { inexact_step_of<Self>() } else { none }
 
+  // And this. It's for a float whose zero isn't 0, and is the part of a level that a stack puts
+  // down to rounding, if that's all that is left after subtracting.
+  const offset_noise: F64? = if Self.fits_wide { offset_noise_of<Self>() } else { none }
+
   // How far this is above `zero`, in any unit that makes `full` from 1 to 2^24 in Int, or from 1 to
   // 1e70 in F64. It may round as a division in F64 does, and no more.
   widen(self) -> Self.Wide uses nothing

@@ -107,7 +107,7 @@ fn could_be_a_float(widths: [F64], noise: F64) -> Bool {
   // So are gaps of 1 and 2, which an integer has if its `widen` rounds. The rest tells those apart.
   if max(first, last) > min(first, last) * 2.5 { return true }
 
-  // A float's narrow toward 0, which may be at either end, between them or beyond them.
+  // A float's gaps narrow toward 0, which may be at either end, between them or beyond them.
   var is_growing = false
   for i in 1..widths.size {
     if widths[i] > widths[i - 1] + noise { is_growing = true }
@@ -161,4 +161,22 @@ fn inexact_step_of<C: Channel>() -> F64? {
   levels = trials.map(gap => F64(gap.above.widen()))
   is_inexact = levels.any(level => level != level.floor() or (step > 1.0 and level + 1.0 == level))
   if is_inexact { step } else { none }
+}
+
+// For a float whose zero isn't 0, a thousandth of its widest step, as a part of full.
+fn offset_noise_of<C: Channel>() -> F64? {
+  (full, trials) = (F64(C.full.widen()), trial_gaps<C>())
+  [first, .., last] = trials.map(gap => gap.width()) else panic("there are trials")
+  widest = max(first, last) / full
+
+  // It starts at 0, or is as coarse as a 16-bit float, which a stack treats as an integer.
+  if first <= full * 1e-30 or widest > 1.0 / 4_000.0 { return none }
+
+  // An F64's gaps are too fine to look uneven, but they don't widen to a count.
+  is_f64 = widest <= f64_error and inexact_step_of<C>() is not none
+  if step_of(trials) is not none and not is_f64 { return none }
+
+  // If a gap widens to a power of two, then scaling doesn't round, and less will do.
+  noise = widest / 1_000.0
+  if first.frexp().0 == 0.5 { min(noise, F64.epsilon()) } else { noise }
 }

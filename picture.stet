@@ -131,6 +131,8 @@ fn Picture.blend(self, backdrop: Picture<C>, mode: Mode, operator: Operator) -> 
     for edit level in kept.levels { level = min(level.times(kept.area), level_of(C.full)) }
   }
 
+  if operator is :plus and C.offset_noise is not none { kept.top_up(backdrop) }
+
   giver = operator.alpha_giver(
     self,
     backdrop,
@@ -140,6 +142,15 @@ fn Picture.blend(self, backdrop: Picture<C>, mode: Mode, operator: Operator) -> 
 
   // If every part underflowed, the giver's is the only colour that's left.
   if kept.area == precise.zero { giver } else { Picture { ..giver, levels: kept.levels } }
+}
+
+// Fills any level, or the area, that only rounding kept short of full when it was added to.
+fn Patch.top_up<C: Channel>(edit self, backdrop: Picture<C>) {
+  (full, bottom) = (level_of(C.full), backdrop.alpha.area())
+  if cancels<C>(inverted<C>(@area.times(full)), bottom.times(full)) { @area = precise.one }
+  for i, edit level in @levels {
+    if cancels<C>(inverted<C>(level), backdrop.levels[i].times(bottom)) { level = full }
+  }
 }
 
 // The area of this share of a colour, given that colour's own and the other's.

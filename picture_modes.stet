@@ -15,7 +15,10 @@ inline fn Mode.mix<C: Channel>(self, source: Precise, backdrop: Precise) -> Prec
     :colour_burn => burnt<C>(source, backdrop)
     :hard_light => hard_lit<C>(source, backdrop)
     :soft_light => soft_lit<C>(source, backdrop)
-    :difference => max(source, backdrop).excess_over(min(source, backdrop))
+    :difference => {
+      left = max(source, backdrop).excess_over(min(source, backdrop))
+      if cancels<C>(left, backdrop, is_difference: true) { precise.zero } else { left }
+    }
     :exclusion => multiplied<C>(source, inverted<C>(backdrop))
       .plus(multiplied<C>(backdrop, inverted<C>(source)))
   }
@@ -38,7 +41,7 @@ inline fn screened<C: Channel>(light: Precise, base: Precise) -> Precise {
 fn dodged<C: Channel>(light: Precise, base: Precise) -> Precise {
   if is_spared<C>(base) { return precise.zero }
   headroom = inverted<C>(light)
-  if clips<C>(headroom.excess_over(base)) { return level_of(C.full) }
+  if clips<C>(headroom.excess_over(base), base) { return level_of(C.full) }
   base.times(level_of(C.full)).divided_by(headroom)
 }
 
@@ -46,7 +49,7 @@ fn dodged<C: Channel>(light: Precise, base: Precise) -> Precise {
 fn burnt<C: Channel>(light: Precise, base: Precise) -> Precise {
   if is_spared<C>(inverted<C>(base)) { return level_of(C.full) }
   left = base.excess_over(inverted<C>(light))
-  if clips<C>(left) { return precise.zero }
+  if clips<C>(left, base) { return precise.zero }
   left.times(level_of(C.full)).divided_by(light)
 }
 
@@ -61,15 +64,31 @@ inline fn is_spared<C: Channel>(distance: Precise) -> Bool {
     and is_integer<C>()
 }
 
+// The part of full by which `widen`'s rounding can part two levels.
+const widening_error = 2.0 * F64.epsilon()
+
 // Whether a base that's this far short of clipping does. If an integer's steps widen to fractions,
 // as they do if it divides by 255, then the last digit of a shortfall is only that rounding.
-inline fn clips<C: Channel>(shortfall: Precise) -> Bool {
-  if shortfall == precise.zero { return true }
-  C.inexact_step is not none and shortfall.high <= level_of(C.full).high * 2.0 * F64.epsilon()
+inline fn clips<C: Channel>(shortfall: Precise, base: Precise) -> Bool {
+  if shortfall == precise.zero or cancels<C>(shortfall, base) { return true }
+  C.inexact_step is not none and shortfall.high <= level_of(C.full).high * widening_error
 }
 
-// A channel doesn't say which it is, but a float can be far fainter than any integer.
-fn is_integer<C: Channel>() -> Bool { nearest_to_float<C>(level_of(C.full).high * 1e-30) == C.zero }
+// Whether what a layer has left between a base and black, or white, is only the rounding of a float
+// whose zero isn't 0. It isn't if the base was that near to begin with.
+inline fn cancels<C: Channel>(left: Precise, base: Precise, is_difference: Bool = false) -> Bool {
+  noise = C.offset_noise else return false
+  before = min(base, inverted<C>(base)).high
+
+  // Two neighbouring F64s are within `widening_error`, and their difference has to be kept.
+  least = if is_difference { min(noise, widening_error) } else { widening_error }
+  left.high <= before * noise + level_of(C.full).high * least and left.high < before * 0.99
+}
+
+// A channel doesn't say which it is, but a float from 0 can be far fainter than any integer.
+fn is_integer<C: Channel>() -> Bool {
+  C.offset_noise is none and nearest_to_float<C>(level_of(C.full).high * 1e-30) == C.zero
+}
 
 fn hard_lit<C: Channel>(light: Precise, base: Precise) -> Precise {
   doubled = light.plus(light)
