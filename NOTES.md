@@ -1,9 +1,7 @@
 # Notes
 
 ## Open questions
-- Should an integer of over 24 bits be refused if its `widen` divides in `F64`? In 32 bits, a dodge
-  or burn by a nearly white or black source can then be hundreds of steps off. Such a type was
-  already tested, and has to stay accepted with its answers, so for now README.md gives the error.
+None.
 
 ## Rules that must always hold
 1. Laying a fully transparent colour over another changes nothing, in any blend mode. Only the
@@ -14,15 +12,16 @@
 4. A straight colour is never taken for a premultiplied one, or the other way round.
 5. Each operator and mode gives the colour that its standard formula does, up to rounding, and
    fading multiplies every channel by the opacity. A faint float is as precise as a bright one,
-   short of underflow and of the modes that subtract.
+   short of underflow and of the modes that subtract, if its zero is 0.
 6. Converting between straight and premultiplied loses only what it must: nothing when opaque, some
    precision at low alpha, and all colour at zero.
 7. No valid colour is refused, or makes the package crash.
 8. Rounding never turns white or black into a grey, which a later colour burn or dodge would take to
    the other extreme. The exceptions are underflow, and a float that only just clips.
 9. Whether a channel type works never depends on the colours or the mode that it meets. One that
-   meets README.md's rule gets every answer as accurately as README.md promises. One that's found
-   to break it doesn't compile, and so has no valid colours.
+   meets README.md's rule and is within its limits is never refused, wherever its zero and its full
+   lie, and gets every answer as accurately as README.md promises. One that's found to break the
+   rule doesn't compile, and so has no valid colours. Where compiling can't tell, it's accepted.
 10. Laying anything over an opaque picture leaves it exactly opaque, and tinting atop a picture
     leaves its alpha exactly as it was. README.md lists all the alphas that are exact.
 11. Where a layer's opacity or mask is zero, a stack's answer is exactly what it would be without
@@ -59,8 +58,10 @@
 - An empty isolated group is a transparent colour, so with a masking operator it erases.
 - In a stack, a difference under 1e-20 of what was subtracted counts as zero, even in a float.
 - For a stack's burn and dodge, "a thousandth of a step" is of the straight colour. A channel counts
-  as an integer if 1e-30 of its full rounds to zero, so a user's 16-bit float does too.
+  as an integer if 1e-30 of its full rounds to zero, and its steps are even or one is over 1 / 4,000
+  of full. But one with over 2.5e14 steps counts as a float, unless they widen to their count.
 - In a stack, if an integer's steps widen to fractions, or are scaled past 2^53, a burn or a dodge
-  clips if it would with a backdrop that's 4.5e-16 of full further on.
+  clips if it would with a backdrop that's 4.5e-16 of full further on. So may a float whose zero
+  isn't 0.
 - Converting takes a channel's value from its `widen`. If that rounds, as dividing by 100 does, a
   step that should be exactly on a half or a threshold can just miss it, and go either way.

@@ -125,7 +125,7 @@ exact alphas above are exact for a layer at full strength, and the backdrop's ar
   multiply it by the number of steps in a channel, or by more in a float.
 - Under a white dodge or a black burn, any error can become the whole range. So with integer
   channels, a dodge takes what's within a thousandth of a step of black for black, and a burn does
-  the same for white. Floats aren't spared.
+  the same for white. Floats aren't spared, unless your own looks like an integer, as set out below.
 - So what should be exactly white or black is still that until an error has been magnified about
   1e20 times in 24 bits, or 1e25 times in bytes. That's two of the strongest dodges or burns in a
   row, or ten in bytes, on a value that's between steps. Past that, it can miss the thousandth of a
@@ -184,6 +184,7 @@ is that `times` may round as `F32` does, for an integer channel of up to 65,536 
 So an integer can widen to its count of steps, which is best, or divide that in `F64`. It can't
 divide in `F32`, round to a whole number, follow a curve, or use fixed-point arithmetic. A
 fixed-point channel works if it widens to its raw count in `Int`. A float needs 64-bit arithmetic.
+A channel's zero and full can lie anywhere.
 
 The compiler tries your type at about a hundred values. If one breaks the rule, it refuses the type,
 and says what to change. It also stops if your code panics there, as it does if `Wide` can't hold
@@ -191,6 +192,10 @@ the products, which go up to four times the square of full. **It can't check the
 type for them:
 - That the rule holds at the values in between, and at any that `nearest` never gives. So it misses
   a `widen` that drops low bits if `nearest` leaves those zero too, and a curve in an `F64` channel.
+- Whether a type is a float or an integer, beyond what its steps show. So it accepts a float whose
+  `widen` and `nearest` both round in `F32`, if the steps that are left could be another float's,
+  and `F32` arithmetic for a float with up to 65,536 even steps. It also accepts an integer whose
+  uneven steps could be a float's, as when only the last is twice as wide.
 - Anything about `widen`'s steps, if `nearest` takes 0 to below zero. Rounding black then panics.
 - That `nearest` always gives the nearest channel, and that your arithmetic's other members do what
   channel.stet says, without overflowing or underflowing on the way.
@@ -236,6 +241,45 @@ fn main() {
   Console.print("{grey.blend(grey, :screen).red}")  // 768
 }
 ```
+
+### A float whose zero isn't 0
+Subtract its zero in `F64`, before any scaling. To come back, add the zero last, and round once. If
+that lands just past full, it's taken as full.
+
+```stet
+import local/composite { Channel, Premultiplied }
+
+type Signed = distinct F32
+
+Signed is Channel {
+  Wide = F64
+  zero = -1.0
+  full = 1.0
+  fn widen(self) -> F64 { F64(self) + 1.0 }
+  fn nearest(numerator: F64, denominator: F64) -> Signed {
+    Signed(F32(numerator / denominator - 1.0))
+  }
+}
+
+fn main() {
+  grey = Premultiplied<Signed> { red: 0.0, green: 0.0, blue: 0.0, alpha: 1.0 }
+  Console.print("{grey.blend(grey, :screen).red}")  // 0.5
+}
+```
+
+- **It can't hold a faint colour as finely as the supplied floats do.** An answer is rounded by up
+  to 6e-8 of the number that's stored, or 1.2e-16 in an `F64`, however near that is to the zero. So
+  `Signed` has nothing between black and 3e-8 of white, and an alpha under half of that becomes
+  transparent. Premultiplying loses precision at low alpha, as it does in an integer.
+- Subtracting the zero can round, so the error above for a `widen` that rounds applies. From -100
+  to 0, for instance, -1e-20 widens to the same as full.
+- A stack keeps fainter values until its end. But if a dodge, a burn, a difference or a `plus`
+  cancels to within a thousandth of the widest step of white or black, or within the rounding of
+  `widen`, it may give exactly that.
+- If its steps are all the same size, as an `F32`'s are from 1 to 2, it can't be told from an
+  integer, and a stack's burn and dodge may spare it as one. They also spare a float that's as
+  coarse as a 16-bit one. An integer of 48 bits or more that doesn't widen to its count looks like
+  an `F64`, and isn't spared.
 
 ## The demo
 It draws a chart of every mode and operator. bench/main.stet, built the same way, times each mode,
@@ -307,7 +351,7 @@ package's claims, whatever the type, and test/own_claims.sh releases programs th
 - How near floats are to the true answer is tested against exact fractions, for floats of every
   size. That's the only check of their blend modes' colours, besides a plain model in `F64`.
   - An `F32` channel is off by 6e-8 of itself at most, and an `F64` by 1e-15. Underflow can add
-    7.1e-46 and 1e-307.
+    7.1e-46 and 1e-307. A float whose zero isn't 0 adds its own rounding, which is given above.
   - Difference and colour burn subtract, which can add 1e-15 times both alphas. So those two can
     lose a channel that's far fainter than its alpha.
   - A channel that should be white or black is exactly that, which matters because colour burn
@@ -333,6 +377,8 @@ package's claims, whatever the type, and test/own_claims.sh releases programs th
 - test/limits.sh checks that a channel above the limit of `Int` or `F64` doesn't compile, nor one
   whose full widens to less than 1. test/refusals.sh does so for ways to break the rule for channel
   types, and test/any_channel.sh checks that each of 90 integer types is either refused or right.
+- test/any_float.sh checks that 378 float types, with many zeros and fulls, are accepted, and that
+  98 of them are right. Stacks of such floats are compared with exact fractions too.
 - Nothing is proved of your own channel type. The tests have ones with from 1 to 2^32 - 1 steps, a
   zero that isn't 0, and arithmetic of their own, and floats whose full isn't 1. Each colour's range
   is checked as it's made, so a faulty type can panic or give a wrong colour, but never an
