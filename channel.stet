@@ -166,8 +166,16 @@ internal inline fn nearest_to_float<C: Channel>(value: F64) -> C {
   if value <= 0.0 { return C.zero }
   if value >= F64(C.full.widen()) { return C.full }
   (numerator, denominator) =
-    C.Wide.quotient_to_round(value) else return min(search_for<C>(value), C.full)
-  min(C.nearest(numerator, denominator), C.full)
+    C.Wide.quotient_to_round(value) else return at_most_full(search_for<C>(value))
+  at_most_full(C.nearest(numerator, denominator))
+}
+
+// Takes what `nearest` gave. The test is constant, and keeps the supplied floats quick: if full
+// widens to 1, and that comes back as full, then nothing overshoots.
+inline fn at_most_full<C: Channel>(rounded: C) -> C {
+  full = C.full.widen()
+  if full.times(full) == full and C.nearest(full, full) == C.full { return rounded }
+  min(rounded, C.full)
 }
 
 fn search_for<C: Channel>(value: F64) -> C {

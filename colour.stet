@@ -118,7 +118,7 @@ inline fn divide<C: Channel>(part: C, whole: C) -> C {
 
   // A user's float can widen to nothing, and black would then be taken for white.
   if whole.widen() == 0 and part == C.zero { return part }
-  min(saturating_nearest<C>(part.widen().times(C.full.widen()), whole.widen()), C.full)
+  at_most_full(saturating_nearest<C>(part.widen().times(C.full.widen()), whole.widen()))
 }
 
 // Rounds sums of products of two channels to a colour.
