@@ -86,7 +86,7 @@ pub fn blended_over(source: Pixel, backdrop: Pixel, mode: Mode) -> Pixel {
 }
 
 // With other operators, the package follows Porter and Duff's picture of a pixel's regions, and not
-// the W3C (see NOTES.md). The blend replaces the source's colour in the overlap.
+// the W3C (see README.md). The blend replaces the source's colour in the overlap.
 pub fn blended(source: Pixel, backdrop: Pixel, mode: Mode, operator: Operator) -> Pixel {
   (source_alone, _) = fractions(operator, 1.0, 0.0)
   (_, backdrop_alone) = fractions(operator, 0.0, 1.0)
