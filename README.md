@@ -208,7 +208,8 @@ A type that meets the rule is as accurate as this page says, apart from its own 
   error. For an integer, one of them can be a further steps² × 5e-16 steps off, which is 0.000002
   in 16 bits and 0.14 in 24, but **thousands in 32 bits, so have such a type widen to its count.**
 
-For other arithmetic, make a distinct number that is `Arithmetic`, as tests/own_channels.tests does.
+For other arithmetic, make a distinct number that is `Arithmetic`, as tests/helpers/channels.tests
+does.
 If that has a limit, give it an `objection_as_full`. `flatten` has to search for each channel of its
 answer, unless you give it a `quotient_to_round` too.
 

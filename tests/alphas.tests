@@ -1,20 +1,7 @@
 // The alphas that rounding mustn't move, even by a float's last digit.
 import composite { Channel, Mode, Operator, Premultiplied, rounded_quotient }
 import random { Rng }
-
-// A user's float, whose full is n.
-pub data UpTo<n> { value: F64 }
-UpTo is Ordered
-
-pub UpTo<n> is Channel {
-  Wide = F64
-  zero = UpTo<n> { value: 0.0 }
-  full = UpTo<n> { value: F64(n) }
-  fn widen(self) -> F64 { @value }
-  fn nearest(numerator: F64, denominator: F64) -> UpTo<n> {
-    UpTo<n> { value: numerator / denominator }
-  }
-}
+import ./helpers/channels { Drawn, Normalised, Steps, UpTo }
 
 fn rgba<C: Channel of F64>(red: F64, green: F64, blue: F64, alpha: F64) -> Premultiplied<C> {
   Premultiplied {
@@ -28,10 +15,10 @@ fn rgba<C: Channel of F64>(red: F64, green: F64, blue: F64, alpha: F64) -> Premu
 fn white<C: Channel of F64>(alpha: F64) -> Premultiplied<C> { rgba<C>(alpha, alpha, alpha, alpha) }
 
 test "a faded shadow leaves paper opaque, in a float channel whose full is 255" {
-  shadow = rgba<UpTo<255>>(0.0, 0.0, 0.0, 50.0).faded(UpTo<255> { value: 100.0 })
+  shadow = rgba<UpTo<255>>(0.0, 0.0, 0.0, 50.0).faded(100.0)
   shaded = shadow.over(white<UpTo<255>>(255.0))
-  expect shaded.alpha.value == 255.0
-  expect (shaded.red.value - 235.392_156_862_745).abs() < 1e-12
+  expect shaded.alpha == 255.0
+  expect (F64(shaded.red) - 235.392_156_862_745).abs() < 1e-12
 }
 
 test "a glaze leaves paper opaque, and white on white is white, in a channel whose full is 100" {
@@ -39,8 +26,8 @@ test "a glaze leaves paper opaque, and white on white is white, in a channel who
   expect white<UpTo<100>>(18.4).over(paper) == paper
 
   (red, grey) = (rgba<UpTo<100>>(18.4, 0.0, 0.0, 18.4), rgba<UpTo<100>>(50.0, 50.0, 50.0, 100.0))
-  expect red.blend(grey, :multiply).alpha.value == 100.0
-  expect red.blend(grey, :multiply, :source_atop).alpha.value == 100.0
+  expect red.blend(grey, :multiply).alpha == 100.0
+  expect red.blend(grey, :multiply, :source_atop).alpha == 100.0
 }
 
 test "tinting atop an F64 colour keeps its alpha" {
@@ -56,31 +43,6 @@ test "white atop white is exactly the white whose alpha is kept" {
 
 test "fading by full changes nothing, in a channel whose full is 100" {
   expect white<UpTo<100>>(0.007).faded(UpTo<100>.full) == white<UpTo<100>>(0.007)
-}
-
-// A float from 0 to 255 that widens to a full of 1, so that even widening it and back rounds.
-pub type Normalised = distinct F64
-
-pub Normalised is Channel {
-  Wide = F64
-  zero = 0.0
-  full = 255.0
-  fn widen(self) -> F64 { F64(self) / 255.0 }
-  fn nearest(numerator: F64, denominator: F64) -> Normalised {
-    Normalised(numerator / denominator * 255.0)
-  }
-}
-
-type Percent = distinct u8
-
-Percent is Channel {
-  Wide = Int
-  zero = 0
-  full = 100
-  fn widen(self) -> Int { Int(self) }
-  fn nearest(numerator: Int, denominator: Int) -> Percent {
-    Percent(rounded_quotient(numerator, denominator))
-  }
 }
 
 // The red is white, the green is black and the blue is a grey. `channel` takes from 0 to 1.
@@ -149,11 +111,11 @@ test "the supplied channels keep these alphas, and white and black, in every mod
 
 test "a user's channels keep these alphas, and white and black, in every mode" (seed: u64) {
   var rng = random.new(seed)
-  expect_any_kept(edit rng, level => UpTo<3> { value: level * 3.0 })
-  expect_any_kept(edit rng, level => UpTo<100> { value: level * 100.0 })
-  expect_any_kept(edit rng, level => UpTo<255> { value: level * 255.0 })
+  expect_any_kept(edit rng, level => UpTo<3>(level * 3.0))
+  expect_any_kept(edit rng, level => UpTo<100>(level * 100.0))
+  expect_any_kept(edit rng, level => UpTo<255>(level * 255.0))
   expect_any_kept(edit rng, level => Normalised(level * 255.0))
-  expect_any_kept(edit rng, level => Percent(u8((level * 100.0).round())))
+  expect_any_kept(edit rng, level => Steps<100>.at((level * 100.0).round()))
 }
 
 // Half of the smallest float rounds to nothing.

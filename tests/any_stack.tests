@@ -3,111 +3,7 @@ import composite {
   Arithmetic, Channel, Clipped, Layer, Mode, Operator, Paint, Premultiplied, Straight,
 }
 import random { Rng }
-import ./alphas { Normalised, UpTo }
-import ./own_channels { Deep, TwentyFourBit, Video }
-import ./rounding { Steps }
-
-pub trait Drawn: Channel {
-  // How many steps there are from zero to full, or none for a float.
-  const steps: Int?
-
-  // A float is drawn as near to an end as 2 to the minus one of these.
-  const depths: [Int; 3] = [3, 10, 20]
-
-  // Takes an integer's step, or a float's fraction of full.
-  at(position: F64) -> Self uses nothing
-}
-
-pub u8 is Drawn {
-  steps = 255
-  fn at(position: F64) -> u8 { u8(position) }
-}
-
-pub u16 is Drawn {
-  steps = 65_535
-  fn at(position: F64) -> u16 { u16(position) }
-}
-
-pub F32 is Drawn {
-  steps = none
-  fn at(position: F64) -> F32 { F32(position) }
-}
-
-pub F64 is Drawn {
-  steps = none
-  fn at(position: F64) -> F64 { position }
-}
-
-pub Steps<n> is Drawn {
-  steps = n
-  fn at(position: F64) -> Steps<n> { Steps<n> { count: Int(position) } }
-}
-
-pub Video is Drawn {
-  steps = 219
-  fn at(position: F64) -> Video { Video { level: 16 + u8(position) } }
-}
-
-pub TwentyFourBit is Drawn {
-  steps = 0xff_ffff
-  fn at(position: F64) -> TwentyFourBit { TwentyFourBit(u32(position)) }
-}
-
-pub Deep is Drawn {
-  steps = 0xffff_ffff
-  fn at(position: F64) -> Deep { Deep(u32(position)) }
-}
-
-pub UpTo<n> is Drawn {
-  steps = none
-  fn at(position: F64) -> UpTo<n> { UpTo<n> { value: position * F64(n) } }
-}
-
-pub Normalised is Drawn {
-  steps = none
-  fn at(position: F64) -> Normalised { Normalised(position * 255.0) }
-}
-
-// A float with arithmetic of its own, which is drawn all the way down to underflow.
-pub type Faint = distinct F64
-pub type Real = distinct F64
-
-pub Real is Arithmetic {
-  fn times(self, other: Real) -> Real { self * F64(other) }
-  fn times_fraction(self, part: Real, whole: Real) -> Real { self * (part / whole) }
-  fn geometric_mean(self, other: Real) -> Real { Real(F64(@times(other)).sqrt()) }
-}
-
-pub Faint is Channel {
-  Wide = Real
-  zero = 0.0
-  full = 1.0
-  fn widen(self) -> Real { Real(F64(self)) }
-  fn nearest(numerator: Real, denominator: Real) -> Faint { Faint(numerator / denominator) }
-}
-
-pub Faint is Drawn {
-  steps = none
-  depths = [20, 54, 1_074]
-  fn at(position: F64) -> Faint { Faint(position) }
-}
-
-// A float with the largest full that's allowed, which is drawn as far down too.
-pub type Vast = distinct F64
-
-pub Vast is Channel {
-  Wide = F64
-  zero = 0.0
-  full = 1e70
-  fn widen(self) -> F64 { F64(self) }
-  fn nearest(numerator: F64, denominator: F64) -> Vast { Vast(numerator / denominator) }
-}
-
-pub Vast is Drawn {
-  steps = none
-  depths = [20, 54, 1_074]
-  fn at(position: F64) -> Vast { Vast(position * 1e70) }
-}
+import ./helpers/channels { Drawn }
 
 // It's often at an end, or next to one.
 pub fn any_channel<C: Drawn>(edit rng: Rng) -> C {

@@ -1,8 +1,6 @@
 // Converting colours to other channel types.
 import composite { Channel, Premultiplied, Straight }
-import ./alphas { UpTo }
-import ./own_channels { Deep, Video }
-import ./rounding { Steps }
+import ./helpers/channels { Deep, Steps, UpTo, Video }
 
 pub fn straight<C: Channel>(red: C, green: C, blue: C, alpha: C) -> Straight<C> {
   Straight { red, green, blue, alpha }
@@ -39,7 +37,7 @@ test "floats convert to bytes, and to a user's integer or float" {
 
   Premultiplied { red, green, blue, alpha } = brown.converted<Steps<1_023>>()
   expect (red.count, green.count, blue.count, alpha.count) == (512, 256, 0, 1_023)
-  expect brown.converted<UpTo<100>>().alpha.value == 100.0
+  expect brown.converted<UpTo<100>>().alpha == 100.0
 }
 
 test "bytes convert to a channel whose zero isn't 0, and back" {

@@ -1,32 +1,12 @@
 // Converting between each pair of many channel types, judged by exact fractions.
 import composite { Channel, Premultiplied, Straight }
 import random { Rng }
-import ./alphas { Normalised, UpTo }
-import ./any_stack { Drawn, Faint, Vast, any_colour, any_straight }
+import ./any_stack { any_colour, any_straight }
 import ./converting { premultiplied, straight }
 import ./exact { level }
-import ./extremes { Unit }
 import ./fraction { Fraction, ratio }
-import ./own_channels { Deep, Huge, TwentyFourBit, Video }
-import ./rounding { Steps }
-
-// An integer with n steps and arithmetic of its own, whose halves go down.
-pub data Downward<n> { count: Int }
-Downward is Ordered
-
-pub Downward<n> is Channel {
-  Wide = Huge
-  zero = Downward<n> { count: 0 }
-  full = Downward<n> { count: n }
-  fn widen(self) -> Huge { Huge(i128(@count)) }
-  fn nearest(numerator: Huge, denominator: Huge) -> Downward<n> {
-    Downward<n> { count: Int((numerator + (denominator - 1) / 2) / denominator) }
-  }
-}
-
-pub Downward<n> is Drawn {
-  steps = n
-  fn at(position: F64) -> Downward<n> { Downward<n> { count: Int(position) } }
+import ./helpers/channels {
+  Deep, Downward, Drawn, Faint, Normalised, SixtyBit, Steps, StepsInF64, Unit, UpTo, Vast, Video,
 }
 
 fn expect_nearest<From: Channel, To: Drawn>(before: From, after: To) {
@@ -70,7 +50,7 @@ fn expect_converts_to_each<From: Drawn>(edit rng: Rng) {
   expect_converts<From, Steps<1>>(edit rng)
   expect_converts<From, Steps<16_777_216>>(edit rng)
   expect_converts<From, Video>(edit rng)
-  expect_converts<From, TwentyFourBit>(edit rng)
+  expect_converts<From, StepsInF64<16_777_215>>(edit rng)
   expect_converts<From, Deep>(edit rng)
   expect_converts<From, Unit<4_294_967_295>>(edit rng)
   expect_converts<From, UpTo<100>>(edit rng)
@@ -141,18 +121,6 @@ test "a half is found between two 32-bit channels, whose product is too large fo
 
 test "a faint float isn't lost between two types whose fulls are large" {
   expect convert<Vast, Vast>(1e-300) == 1e-300
-}
-
-type SixtyBit = distinct Int
-
-SixtyBit is Channel {
-  Wide = Huge
-  zero = 0
-  full = 0xfff_ffff_ffff_ffff
-  fn widen(self) -> Huge { Huge(i128(self)) }
-  fn nearest(numerator: Huge, denominator: Huge) -> SixtyBit {
-    SixtyBit(Int((numerator + denominator / 2) / denominator))
-  }
 }
 
 test "an integer that's wider than an F64 keeps its ends, and is as near as one elsewhere" {

@@ -3,14 +3,11 @@ import composite { Channel, Premultiplied }
 import random { Rng }
 import sim
 import tasks
-import ./alphas { Normalised, UpTo }
-import ./any_stack { Drawn, Faint, Vast, any_channel, any_colour, any_straight }
+import ./any_stack { any_channel, any_colour, any_straight }
 import ./converting { premultiplied, straight, video }
 import ./exact { level }
-import ./extremes { Unit }
 import ./fraction { Fraction, ratio }
-import ./own_channels { Deep, Video }
-import ./rounding { Steps }
+import ./helpers/channels { Deep, Drawn, Faint, Normalised, Steps, Unit, UpTo, Vast, Video }
 
 test "a threshold of a half gives the nearest bytes" {
   colour = premultiplied<u16>(25_828, 25_829, 128, 51_400)

@@ -1,29 +1,7 @@
 // Colour burn spares only white, and colour dodge only black. So in a stack, the least error at
 // either end of the range can become the whole range.
 import composite { Channel, Layer, Mode, Premultiplied, Straight, flatten, flatten_straight }
-import ./alphas { Normalised }
-import ./any_stack { Drawn }
-import ./own_channels { Deep, TwentyFourBit, Video }
-import ./rounding { Steps }
-
-// An integer with n steps that widens to a full of 1, so that widening it rounds.
-pub data Unit<n> { count: Int }
-Unit is Ordered
-
-pub Unit<n> is Channel {
-  Wide = F64
-  zero = Unit<n> { count: 0 }
-  full = Unit<n> { count: n }
-  fn widen(self) -> F64 { F64(@count) / F64(n) }
-  fn nearest(numerator: F64, denominator: F64) -> Unit<n> {
-    Unit<n> { count: Int((numerator / denominator * F64(n)).round()) }
-  }
-}
-
-pub Unit<n> is Drawn {
-  steps = n
-  fn at(position: F64) -> Unit<n> { Unit<n> { count: Int(position) } }
-}
+import ./helpers/channels { Deep, Drawn, Normalised, Steps, StepsInF64, Stretched, Unit, Video }
 
 fn grey<C: Drawn>(position: F64) -> Premultiplied<C> {
   level = C.at(position)
@@ -59,28 +37,10 @@ test "a dodge or a burn that only just clips gives white or black, and one step 
   expect_all_only_just_clip<u16>()
   expect_all_only_just_clip<Video>()
   expect_all_only_just_clip<Steps<16_777_215>>()
-  expect_all_only_just_clip<TwentyFourBit>()
+  expect_all_only_just_clip<StepsInF64<16_777_215>>()
   expect_all_only_just_clip<Deep>()
   expect_all_only_just_clip<Unit<255>>()
   expect_all_only_just_clip<Unit<16_777_215>>()
-}
-
-// A 24-bit channel that widens to the range of a 32-bit one, so its steps are large, and not whole.
-type Stretched = distinct u32
-
-Stretched is Channel {
-  Wide = F64
-  zero = 0
-  full = 10_000_000
-  fn widen(self) -> F64 { F64(self) / 10_000_000.0 * 4_294_967_295.0 }
-  fn nearest(numerator: F64, denominator: F64) -> Stretched {
-    Stretched(u32((numerator / denominator / 4_294_967_295.0 * 10_000_000.0).round()))
-  }
-}
-
-Stretched is Drawn {
-  steps = 10_000_000
-  fn at(position: F64) -> Stretched { Stretched(u32(position)) }
 }
 
 test "a stack only just clips in the same way if the steps widen to large fractions" {

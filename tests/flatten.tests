@@ -1,13 +1,11 @@
 // Any stack, judged by exact fractions.
 import composite { Layer, Mode, Premultiplied, Straight, flatten, flatten_straight }
 import random { Rng }
-import ./alphas { UpTo }
-import ./any_stack { Drawn, any_channel, any_colour, any_layers, any_straight }
+import ./any_stack { any_channel, any_colour, any_layers, any_straight }
 import ./exact { level }
 import ./fraction { Fraction, ratio }
+import ./helpers/channels { Deep, Drawn, Steps, StepsInF64, UpTo, Video }
 import ./model
-import ./own_channels { Deep, TwentyFourBit, Video }
-import ./rounding { Steps }
 import ./samples { pixel }
 import ./stack_model
 
@@ -53,7 +51,7 @@ test "a stack of a user's channel is its exact answer, rounded once" (seed: u64)
   expect_as_modelled<Steps<4>>(edit rng)
   expect_as_modelled<Steps<16_777_216>>(edit rng)
   expect_as_modelled<Video>(edit rng)
-  expect_as_modelled<TwentyFourBit>(edit rng)
+  expect_as_modelled<StepsInF64<16_777_215>>(edit rng)
   expect_as_modelled<Deep>(edit rng)
   expect_as_modelled<UpTo<100>>(edit rng, 2.3e-16)
 }
@@ -82,5 +80,5 @@ test "10,000 normal, multiply and screen layers are within 0.501 of a step" {
   var rng = random.new(u64(each(0..3)))
   expect_deep_stack_is_close<u8>(edit rng)
   expect_deep_stack_is_close<Steps<16_777_215>>(edit rng)
-  expect_deep_stack_is_close<TwentyFourBit>(edit rng)
+  expect_deep_stack_is_close<StepsInF64<16_777_215>>(edit rng)
 }

@@ -4,6 +4,7 @@ import composite { Channel, Mode, Operator, Premultiplied, Straight }
 import random { Rng }
 import ./exact { Layer, layers, level }
 import ./fraction { Fraction }
+import ./helpers/channels { Hundredths, UpTo }
 
 trait Floating: Channel {
   // The smallest positive value is 2 to the minus this.
@@ -31,31 +32,11 @@ F64 is Floating {
   fn rounded(value: F64) -> F64 { value }
 }
 
-// A user's float, whose full is n hundredths. Unless that's a power of two, multiplying by it
-// rounds.
-data Scaled<n> { value: F64 }
-Scaled is Ordered
-
-Scaled<n> is Channel {
-  Wide = F64
-  zero = Scaled<n> { value: 0.0 }
-  full = Scaled<n> { value: F64(n) / 100.0 }
-  fn widen(self) -> F64 { @value }
-  fn nearest(numerator: F64, denominator: F64) -> Scaled<n> {
-    value = numerator / denominator
-    if not (denominator > 0.0 and 0.0 <= value <= F64(n) / 100.0) {
-      panic("Channel promises not to ask for {numerator} / {denominator}")
-    }
-
-    Scaled<n> { value }
-  }
-}
-
-Scaled<n> is Floating {
+Hundredths<n> is Floating {
   depth = 1074
   precision = 1e-15
   underflow = 1e-307
-  fn rounded(value: F64) -> Scaled<n> { Scaled<n> { value } }
+  fn rounded(value: F64) -> Hundredths<n> { Hundredths<n>(value) }
 }
 
 // A channel from zero to full, which is often at an end or very near one.
@@ -217,10 +198,10 @@ fn expect_own_float<C: Floating>(edit rng: Rng) {
 // Rounding takes 1.42 * 1.42 / 1.42 above 1.42, and does the opposite for 1.46.
 test "a user's float follows the standard, whatever its full is" (seed: u64) {
   var rng = random.new(seed)
-  expect_own_float<Scaled<142>>(edit rng)
-  expect_own_float<Scaled<146>>(edit rng)
-  expect_own_float<Scaled<10_000>>(edit rng)
-  expect_own_float<Scaled<25_500>>(edit rng)
+  expect_own_float<Hundredths<142>>(edit rng)
+  expect_own_float<Hundredths<146>>(edit rng)
+  expect_own_float<UpTo<100>>(edit rng)
+  expect_own_float<UpTo<255>>(edit rng)
 }
 
 // Its channels are white, black and a grey, in any order.
@@ -256,7 +237,7 @@ test "a float that the standard makes white or black is exactly that" (seed: u64
     for operator in [:source_in, :source_over, Operator.all[rng.below(Operator.all.size)]] {
       expect_ends_are_exact<F32>(edit rng, mode, operator)
       expect_ends_are_exact<F64>(edit rng, mode, operator)
-      expect_ends_are_exact<Scaled<25_500>>(edit rng, mode, operator)
+      expect_ends_are_exact<UpTo<255>>(edit rng, mode, operator)
     }
   }
 }

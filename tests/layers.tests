@@ -4,7 +4,7 @@ import composite {
 }
 import sim
 import tasks
-import ./alphas { UpTo }
+import ./helpers/channels { UpTo }
 
 fn paint(red: u8, green: u8, blue: u8, alpha: u8 = 255) -> Paint<u8> {
   :straight(Straight { red, green, blue, alpha })
@@ -96,7 +96,7 @@ test "clipped layers colour their carrier, and are laid down with it" {
 
 type Percent = UpTo<100>
 
-fn percent(value: F64) -> Percent { Percent { value } }
+fn percent(value: F64) -> Percent { Percent(value) }
 
 fn percents(red: F64, green: F64, blue: F64, alpha: F64) -> Straight<Percent> {
   Straight { red: percent(red), green: percent(green), blue: percent(blue), alpha: percent(alpha) }

@@ -3,10 +3,7 @@
 import composite {
   Arithmetic, Channel, Layer, Mode, Premultiplied, Straight, flatten, flatten_straight,
 }
-import ./any_stack { Drawn }
-import ./extremes { Unit }
-import ./own_channels { Deep }
-import ./rounding { Steps }
+import ./helpers/channels { Deep, Drawn, Steps, StepsInF64, Unit, Word }
 
 fn grey<C: Drawn>(level: Int, alpha: Int? = none) -> Premultiplied<C> {
   value = C.at(F64(level))
@@ -14,39 +11,15 @@ fn grey<C: Drawn>(level: Int, alpha: Int? = none) -> Premultiplied<C> {
   Premultiplied { red: value, green: value, blue: value, alpha: top }
 }
 
-type Fixed = Steps<65_536>
+type FixedPoint = Steps<65_536>
 
 test "a 16.16 fixed-point channel blends to the nearest step" {
-  dodged = grey<Fixed>(32_767, 32_768).blend(grey<Fixed>(1), :colour_dodge)
-  expect dodged == grey<Fixed>(16_385)
-  expect grey<Fixed>(32_668, 32_768).blend(grey<Fixed>(101), :colour_dodge) == grey<Fixed>(16_598)
-  expect grey<Fixed>(0, 32_768).blend(grey<Fixed>(1, 1), :screen) == grey<Fixed>(1, 32_769)
-}
-
-type Single = distinct F32
-
-Single is Arithmetic {
-  fn times(self, other: Single) -> Single { self * F32(other) }
-  fn times_fraction(self, part: Single, whole: Single) -> Single { self * (part / whole) }
-  fn geometric_mean(self, other: Single) -> Single { Single(F32(@times(other)).sqrt()) }
-}
-
-// This one keeps its arithmetic in F32.
-type Word = distinct u16
-
-Word is Channel {
-  Wide = Single
-  zero = 0
-  full = 65_535
-  fn widen(self) -> Single { Single(F32(self)) }
-  fn nearest(numerator: Single, denominator: Single) -> Word {
-    Word(u16((F64(numerator) / F64(denominator)).round()))
-  }
-}
-
-Word is Drawn {
-  steps = 65_535
-  fn at(position: F64) -> Word { Word(u16(position)) }
+  dodged = grey<FixedPoint>(32_767, 32_768).blend(grey<FixedPoint>(1), :colour_dodge)
+  expect dodged == grey<FixedPoint>(16_385)
+  expect grey<FixedPoint>(32_668, 32_768).blend(grey<FixedPoint>(101), :colour_dodge)
+    == grey<FixedPoint>(16_598)
+  expect grey<FixedPoint>(0, 32_768).blend(grey<FixedPoint>(1, 1), :screen)
+    == grey<FixedPoint>(1, 32_769)
 }
 
 fn layer<C: Drawn>(level: Int, mode: Mode) -> Layer<C> {
@@ -78,22 +51,7 @@ test "a 16-bit channel converts to the nearest of 32 bits" {
   expect grey<Word>(65_407).converted<Deep>() == wanted
 }
 
-type Scan = distinct u32
-
-Scan is Channel {
-  Wide = F64
-  zero = 0
-  full = 1 << 31
-  fn widen(self) -> F64 { F64(self) }
-  fn nearest(numerator: F64, denominator: F64) -> Scan {
-    Scan(u32((numerator / denominator).round()))
-  }
-}
-
-Scan is Drawn {
-  steps = 1 << 31
-  fn at(position: F64) -> Scan { Scan(u32(position)) }
-}
+type Scan = StepsInF64<2_147_483_648>
 
 test "a channel whose full is 2^31 keeps its exact alphas, and a faint black" {
   (tint, faint) = (grey<Scan>(1 << 29, 1 << 30), grey<Scan>(0, 63))

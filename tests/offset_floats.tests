@@ -1,59 +1,15 @@
 // Floats whose zero isn't 0.
 import composite { Channel, Layer, Mode, Premultiplied, flatten }
 import random { Rng }
-import ./any_stack { Drawn, any_colour, any_layers }
+import ./any_stack { any_colour, any_layers }
 import ./converting { premultiplied }
 import ./exact
+import ./helpers/channels { Drawn }
+import ./helpers/offsets {
+  Cryostat, Divided, Double, Lung, Offset, Polar, Pressure, Range, Signed, Thermal, Tissue,
+}
 import ./stack_model
 import ./stack_rules
-
-trait Range {
-  const ends: (F64, F64)
-
-  // What `widen` divides by.
-  const unit: F64 = 1.0
-
-  stored(value: F64) -> F64 uses nothing { F32(value) }
-}
-
-data Offset<R: Range> { value: F64 }
-Offset is Ordered
-
-Offset<R: Range> is Channel {
-  Wide = F64
-  zero = Offset<R> { value: R.ends.0 }
-  full = Offset<R> { value: R.ends.1 }
-  fn widen(self) -> F64 { (@value - R.ends.0) / R.unit }
-  fn nearest(numerator: F64, denominator: F64) -> Offset<R> {
-    Offset<R> { value: R.stored(numerator / denominator * R.unit + R.ends.0) }
-  }
-}
-
-Offset<R: Range> is Drawn {
-  steps = none
-  fn at(position: F64) -> Offset<R> {
-    Offset<R> { value: min(R.stored(R.ends.0 + position * (R.ends.1 - R.ends.0)), R.ends.1) }
-  }
-}
-
-type Signed {}
-Signed is Range { ends = (-1.0, 1.0) }
-
-type Tissue {}
-Tissue is Range { ends = (-160.0, 240.0) }
-
-type Lung {}
-Lung is Range { ends = (-1_350.0, 150.0) }
-
-type Thermal {}
-Thermal is Range { ends = (20.0, 40.0) }
-
-type Pressure {}
-
-Pressure is Range {
-  ends = (1_020.0, 1_030.0)
-  fn stored(value: F64) -> F64 { value }
-}
 
 fn rgba<R: Range>(red: F64, green: F64, blue: F64, alpha: F64) -> Premultiplied<Offset<R>> {
   Premultiplied {
@@ -97,22 +53,6 @@ test "a float whose zero is above 0 multiplies" {
   expect middle.blend(middle, :multiply) == grey<Pressure>(1_022.5)
 }
 
-// In these two, rounding can take `nearest` just past full.
-type Cryostat {}
-
-Cryostat is Range {
-  ends = (-271.1, 24.3)
-  fn stored(value: F64) -> F64 { value }
-}
-
-type Polar {}
-
-Polar is Range {
-  ends = (-67.6, 15.4)
-  unit = 0.7
-  fn stored(value: F64) -> F64 { value }
-}
-
 test "a colour that's all but white is made straight or converted, and stays in range" {
   veil = rgba<Cryostat>(-70.766_870_075_189_71, -271.1, -271.1, -70.766_870_075_189_7)
   expect veil.straight().red.value == 24.3
@@ -127,23 +67,6 @@ test "a float from -1 to 1 that's nearly white or black isn't spared" {
   expect stacked<Signed>(dark, [(dark, :multiply), (1.0, :colour_dodge)]) == grey<Signed>(1.0)
   expect stacked<Signed>(bright, [(bright, :screen), (-1.0, :colour_burn)]) == grey<Signed>(-1.0)
   expect stacked<Signed>(dark, [(dark, :multiply), (bright, :colour_dodge)]) == grey<Signed>(dark)
-}
-
-// The same range, with a full that widens to 1.
-type Divided<R: Range> {}
-
-Divided<R: Range> is Range {
-  ends = R.ends
-  unit = R.ends.1 - R.ends.0
-  fn stored(value: F64) -> F64 { R.stored(value) }
-}
-
-// The same range, in F64.
-type Double<R: Range> {}
-
-Double<R: Range> is Range {
-  ends = R.ends
-  fn stored(value: F64) -> F64 { value }
 }
 
 // An answer may be off by half a step of an F32.

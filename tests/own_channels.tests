@@ -2,99 +2,9 @@
 import composite { Arithmetic, Channel, Mode, Operator, Premultiplied, Straight, rounded_quotient }
 import sim
 import tasks
+import ./helpers/channels { Deep, Faulty, Steps, StepsInF64, UpTo, Video }
 import ./model
 import ./samples { Sample, pixel }
-
-// The widest integer channel whose products all fit in an Int. Its `full` is even, so they can land
-// halfway between two steps.
-type Fixed = distinct Int
-
-Fixed is Channel {
-  Wide = Int
-  zero = 0
-  full = 1_048_576
-  fn widen(self) -> Int { Int(self) }
-  fn nearest(numerator: Int, denominator: Int) -> Fixed {
-    Fixed(rounded_quotient(numerator, denominator))
-  }
-}
-
-// Broadcast video, whose zero isn't 0. It's a record, and has no operators of its own.
-pub data Video { level: u8 }
-Video is Ordered
-
-pub Video is Channel {
-  Wide = Int
-  zero = Video { level: 16 }
-  full = Video { level: 235 }
-  fn widen(self) -> Int { Int(@level) - 16 }
-  fn nearest(numerator: Int, denominator: Int) -> Video {
-    Video { level: u8(16 + rounded_quotient(numerator, denominator)) }
-  }
-}
-
-// A 32-bit channel, which brings its own arithmetic because its products don't fit in an Int.
-pub type Deep = distinct u32
-pub type Huge = distinct i128
-
-pub Huge is Arithmetic {
-  fn times(self, other: Huge) -> Huge { self * i128(other) }
-
-  fn times_fraction(self, part: Huge, whole: Huge) -> Huge {
-    Huge((@times(part) + whole / 2) / whole)
-  }
-
-  fn geometric_mean(self, other: Huge) -> Huge {
-    Huge(i128((F64(self) * F64(other)).sqrt().round()))
-  }
-}
-
-pub Deep is Channel {
-  Wide = Huge
-  zero = 0
-  full = 0xffff_ffff
-  fn widen(self) -> Huge { Huge(i128(self)) }
-  fn nearest(numerator: Huge, denominator: Huge) -> Deep {
-    Deep(u32((numerator + denominator / 2) / denominator))
-  }
-}
-
-// A channel that uses F64's arithmetic, and whose full isn't 1 there.
-type Percent = distinct u8
-
-Percent is Channel {
-  Wide = F64
-  zero = 0
-  full = 100
-  fn widen(self) -> F64 { F64(u8(self)) }
-  fn nearest(numerator: F64, denominator: F64) -> Percent {
-    Percent(u8((numerator / denominator).round()))
-  }
-}
-
-// A wide integer channel that uses F64's arithmetic.
-pub type TwentyFourBit = distinct u32
-
-pub TwentyFourBit is Channel {
-  Wide = F64
-  zero = 0
-  full = 0xff_ffff
-  fn widen(self) -> F64 { F64(u32(self)) }
-  fn nearest(numerator: F64, denominator: F64) -> TwentyFourBit {
-    TwentyFourBit(u32((numerator / denominator).round()))
-  }
-}
-
-// A float that runs from 0 to 255, so that multiplying by its full rounds.
-type Level = distinct F64
-
-Level is Channel {
-  Wide = F64
-  zero = 0.0
-  full = 255.0
-  fn widen(self) -> F64 { F64(self) }
-  fn nearest(numerator: F64, denominator: F64) -> Level { Level(numerator / denominator) }
-}
 
 // Spreads a word evenly from 0 to full.
 fn scaled(word: u16, full: Int) -> Int { Int(word) * full / 65_535 }
@@ -112,7 +22,7 @@ fn expect_standard<C: Channel>(source: Sample, backdrop: Sample, channel: fn(u16
 }
 
 test "a 20-bit fixed-point channel follows the standard" (source: Sample, backdrop: Sample) {
-  expect_standard(source, backdrop, word => Fixed(scaled(word, 1_048_576)))
+  expect_standard(source, backdrop, word => Steps<1_048_576> { count: scaled(word, 1_048_576) })
 }
 
 test "a channel whose zero isn't 0 follows the standard" (source: Sample, backdrop: Sample) {
@@ -124,8 +34,8 @@ test "a channel with its own arithmetic follows the standard" (source: Sample, b
 }
 
 test "a channel with F64's arithmetic follows the standard" (source: Sample, backdrop: Sample) {
-  expect_standard(source, backdrop, word => Percent(u8(scaled(word, 100))))
-  expect_standard(source, backdrop, word => TwentyFourBit(u32(scaled(word, 0xff_ffff))))
+  expect_standard(source, backdrop, word => StepsInF64<100>(u32(scaled(word, 100))))
+  expect_standard(source, backdrop, word => StepsInF64<16_777_215>(u32(scaled(word, 0xff_ffff))))
 }
 
 // The error is in steps.
@@ -155,18 +65,18 @@ fn expect_converts_and_fades<C: Channel>(sample: Sample, channel: fn(u16) -> C) 
 }
 
 test "each of these channels converts and fades to the nearest step" (sample: Sample) {
-  expect_converts_and_fades(sample, word => Fixed(scaled(word, 1_048_576)))
+  expect_converts_and_fades(sample, word => Steps<1_048_576> { count: scaled(word, 1_048_576) })
   expect_converts_and_fades(sample, word => Video { level: u8(16 + scaled(word, 219)) })
   expect_converts_and_fades(sample, word => Deep(u32(scaled(word, 0xffff_ffff))))
-  expect_converts_and_fades(sample, word => Percent(u8(scaled(word, 100))))
-  expect_converts_and_fades(sample, word => TwentyFourBit(u32(scaled(word, 0xff_ffff))))
+  expect_converts_and_fades(sample, word => StepsInF64<100>(u32(scaled(word, 100))))
+  expect_converts_and_fades(sample, word => StepsInF64<16_777_215>(u32(scaled(word, 0xff_ffff))))
 }
 
 test "the largest products of a 20-bit channel fit in an Int" {
   (light, base) = (each(0, 32_767, 65_534, 65_535), each(1, 8_192, 16_383, 16_384, 65_534, 65_535))
   source = Sample { red: u16(light), green: 0, blue: 0, alpha: 65_535 }
   backdrop = Sample { red: u16(base), green: 0, blue: 0, alpha: 65_535 }
-  expect_standard(source, backdrop, word => Fixed(scaled(word, 1_048_576)))
+  expect_standard(source, backdrop, word => Steps<1_048_576> { count: scaled(word, 1_048_576) })
 }
 
 test "a value outside a channel's own range is refused" {
@@ -174,19 +84,6 @@ test "a value outside a channel's own range is refused" {
   expect Premultiplied.checked(black, black, white, white) is not none
   expect Premultiplied.checked(Video { level: 15 }, black, black, white) is none
   expect Premultiplied.checked(black, black, black, Video { level: 236 }) is none
-}
-
-// Its `nearest` is a step too low, which takes black below zero.
-type Faulty = distinct Int
-
-Faulty is Channel {
-  Wide = Int
-  zero = 0
-  full = 100
-  fn widen(self) -> Int { Int(self) }
-  fn nearest(numerator: Int, denominator: Int) -> Faulty {
-    Faulty(rounded_quotient(numerator, denominator) - 1)
-  }
 }
 
 test "a faulty channel panics, and doesn't make an invalid colour" {
@@ -200,13 +97,14 @@ test "a faulty channel panics, and doesn't make an invalid colour" {
 }
 
 test "a translucent white is made straight in a float channel whose full is 255" {
-  veil = Premultiplied<Level> { red: 0.7, green: 0.7, blue: 0.7, alpha: 0.7 }
-  expect veil.straight() == Straight<Level> { red: 255.0, green: 255.0, blue: 255.0, alpha: 0.7 }
+  veil = Premultiplied<UpTo<255>> { red: 0.7, green: 0.7, blue: 0.7, alpha: 0.7 }
+  expect veil.straight()
+    == Straight<UpTo<255>> { red: 255.0, green: 255.0, blue: 255.0, alpha: 0.7 }
 }
 
 test "an opaque colour converts exactly in a float channel whose full is 255" {
-  paint = Straight<Level> { red: 0.0121, green: 0.0, blue: 255.0, alpha: 255.0 }
-  colour = Premultiplied<Level> { red: 0.0121, green: 0.0, blue: 255.0, alpha: 255.0 }
+  paint = Straight<UpTo<255>> { red: 0.0121, green: 0.0, blue: 255.0, alpha: 255.0 }
+  colour = Premultiplied<UpTo<255>> { red: 0.0121, green: 0.0, blue: 255.0, alpha: 255.0 }
   expect paint.premultiplied() == colour
   expect colour.straight() == paint
 }

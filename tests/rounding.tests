@@ -3,20 +3,7 @@ import composite { Arithmetic, Channel, Mode, Operator, Premultiplied, rounded_q
 import random { Rng }
 import ./exact { layers }
 import ./fraction { Fraction, ratio }
-
-// A channel whose full is n.
-pub data Steps<n> { count: Int }
-Steps is Ordered
-
-pub Steps<n> is Channel {
-  Wide = Int
-  zero = Steps<n> { count: 0 }
-  full = Steps<n> { count: n }
-  fn widen(self) -> Int { @count }
-  fn nearest(numerator: Int, denominator: Int) -> Steps<n> {
-    Steps<n> { count: rounded_quotient(numerator, denominator) }
-  }
-}
+import ./helpers/channels { Steps, Tenths, TenthsDown }
 
 fn grey<C: Channel>(level: C, alpha: C) -> Premultiplied<C> {
   Premultiplied { red: level, green: level, blue: level, alpha }
@@ -139,46 +126,6 @@ test "a colour burn that's just under a half rounds down, though full is even" {
   light = grey_steps<Steps<32_768>>(11_326, 11_327)
   base = grey_steps<Steps<32_768>>(16_385, 32_768)
   expect light.blend(base, :colour_burn).red.count == 16_384  // The formula gives 16,384.49998...
-}
-
-// This has an even full, and arithmetic that keeps the default `times_fraction_before_rounding`.
-type OwnArithmetic = distinct Int
-
-OwnArithmetic is Arithmetic {
-  fn times(self, other: OwnArithmetic) -> OwnArithmetic { self * Int(other) }
-
-  fn times_fraction(self, part: OwnArithmetic, whole: OwnArithmetic) -> OwnArithmetic {
-    OwnArithmetic(Int(self).times_fraction(Int(part), Int(whole)))
-  }
-
-  fn geometric_mean(self, other: OwnArithmetic) -> OwnArithmetic {
-    OwnArithmetic(Int(self).geometric_mean(Int(other)))
-  }
-}
-
-type Tenths = distinct u8
-
-Tenths is Channel {
-  Wide = OwnArithmetic
-  zero = 0
-  full = 10
-  fn widen(self) -> OwnArithmetic { OwnArithmetic(Int(self)) }
-  fn nearest(numerator: OwnArithmetic, denominator: OwnArithmetic) -> Tenths {
-    Tenths(u8(rounded_quotient(Int(numerator), Int(denominator))))
-  }
-}
-
-// This has an even full too, and its halves go down.
-type TenthsDown = distinct u8
-
-TenthsDown is Channel {
-  Wide = Int
-  zero = 0
-  full = 10
-  fn widen(self) -> Int { Int(self) }
-  fn nearest(numerator: Int, denominator: Int) -> TenthsDown {
-    TenthsDown(u8((numerator + (denominator - 1) / 2) / denominator))
-  }
 }
 
 fn expect_all_within<C: Channel>(greys: [Premultiplied<C>], mode: Mode, allowed: Fraction) {

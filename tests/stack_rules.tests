@@ -4,13 +4,10 @@ import composite {
   flatten_straight,
 }
 import random { Rng }
-import ./alphas { Normalised, UpTo }
 import ./any_stack {
-  Drawn, Faint, Vast, any_channel, any_clipped, any_colour, any_layer, any_layers, any_mode,
-  any_straight, any_strength,
+  any_channel, any_clipped, any_colour, any_layer, any_layers, any_mode, any_straight, any_strength,
 }
-import ./own_channels { Deep, Video }
-import ./rounding { Steps }
+import ./helpers/channels { Deep, Drawn, Faint, Normalised, Steps, UpTo, Vast, Video }
 
 type Unwanted = hidden | clipped
 
