@@ -1,7 +1,7 @@
 // The alphas that rounding mustn't move, even by a float's last digit.
 import composite { Channel, Mode, Operator, Premultiplied, rounded_quotient }
 import random { Rng }
-import ./helpers/channels { Drawn, Normalised, Steps, UpTo }
+import ./helpers/channels { Drawn, Normalised, Steps, UpTo, at_fraction }
 
 fn rgba<C: Channel of F64>(red: F64, green: F64, blue: F64, alpha: F64) -> Premultiplied<C> {
   Premultiplied {
@@ -45,10 +45,10 @@ test "fading by full changes nothing, in a channel whose full is 100" {
   expect white<UpTo<100>>(0.007).faded(UpTo<100>.full) == white<UpTo<100>>(0.007)
 }
 
-// The red is white, the green is black and the blue is a grey. `channel` takes from 0 to 1.
-fn contrast<C: Channel>(alpha: F64, grey: F64, channel: fn(F64) -> C) -> Premultiplied<C> {
-  top = channel(alpha)
-  Premultiplied { red: top, green: C.zero, blue: channel(alpha * grey), alpha: top }
+// The red is white, the green is black and the blue is a grey. The arguments are from 0 to 1.
+fn contrast<C: Drawn>(alpha: F64, grey: F64) -> Premultiplied<C> {
+  top = at_fraction<C>(alpha)
+  Premultiplied { red: top, green: C.zero, blue: at_fraction<C>(alpha * grey), alpha: top }
 }
 
 // The alpha that the result has to have, if there's to be no rounding.
@@ -92,10 +92,10 @@ fn any_alpha(edit rng: Rng) -> F64 {
   }
 }
 
-fn expect_any_kept<C: Channel>(edit rng: Rng, channel: fn(F64) -> C) {
-  one = contrast(any_alpha(edit rng), rng.float(), channel)
-  other = contrast(any_alpha(edit rng), rng.float(), channel)
-  opaque = contrast(1.0, rng.float(), channel)
+fn expect_any_kept<C: Drawn>(edit rng: Rng) {
+  one = contrast<C>(any_alpha(edit rng), rng.float())
+  other = contrast<C>(any_alpha(edit rng), rng.float())
+  opaque = contrast<C>(1.0, rng.float())
   expect_kept(one, other)
   expect_kept(one, opaque)
   expect_kept(opaque, other)
@@ -103,19 +103,19 @@ fn expect_any_kept<C: Channel>(edit rng: Rng, channel: fn(F64) -> C) {
 
 test "the supplied channels keep these alphas, and white and black, in every mode" (seed: u64) {
   var rng = random.new(seed)
-  expect_any_kept(edit rng, level => u8((level * 255.0).round()))
-  expect_any_kept(edit rng, level => u16((level * 65_535.0).round()))
-  expect_any_kept(edit rng, level => F32(level))
-  expect_any_kept(edit rng, level => level)
+  expect_any_kept<u8>(edit rng)
+  expect_any_kept<u16>(edit rng)
+  expect_any_kept<F32>(edit rng)
+  expect_any_kept<F64>(edit rng)
 }
 
 test "a user's channels keep these alphas, and white and black, in every mode" (seed: u64) {
   var rng = random.new(seed)
-  expect_any_kept(edit rng, level => UpTo<3>(level * 3.0))
-  expect_any_kept(edit rng, level => UpTo<100>(level * 100.0))
-  expect_any_kept(edit rng, level => UpTo<255>(level * 255.0))
-  expect_any_kept(edit rng, level => Normalised(level * 255.0))
-  expect_any_kept(edit rng, level => Steps<100>.at((level * 100.0).round()))
+  expect_any_kept<UpTo<3>>(edit rng)
+  expect_any_kept<UpTo<100>>(edit rng)
+  expect_any_kept<UpTo<255>>(edit rng)
+  expect_any_kept<Normalised>(edit rng)
+  expect_any_kept<Steps<100>>(edit rng)
 }
 
 // Half of the smallest float rounds to nothing.
@@ -123,7 +123,7 @@ test "the faintest colours keep their alphas, and white and black" {
   alphas = [5e-324, 1e-323, 1.5e-323, 1e-200, 0.25, 0.5, 0.75, 1.0]
   for source in alphas {
     for backdrop in alphas {
-      expect_kept(contrast(source, 0.5, level => level), contrast(backdrop, 0.5, level => level))
+      expect_kept(contrast<F64>(source, 0.5), contrast<F64>(backdrop, 0.5))
     }
   }
 }

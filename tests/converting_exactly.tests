@@ -1,13 +1,14 @@
 // Converting between each pair of many channel types, judged by exact fractions.
 import composite { Channel, Premultiplied, Straight }
 import random { Rng }
-import ./any_stack { any_colour, any_straight }
 import ./converting { premultiplied, straight }
 import ./exact { level }
 import ./fraction { Fraction, ratio }
 import ./helpers/channels {
   Deep, Downward, Drawn, Faint, Normalised, SixtyBit, Steps, StepsInF64, Unit, UpTo, Vast, Video,
+  at_fraction,
 }
+import ./helpers/drawing { any_colour, any_straight }
 
 fn expect_nearest<From: Channel, To: Drawn>(before: From, after: To) {
   if before == From.zero { expect after == To.zero }
@@ -20,7 +21,7 @@ fn expect_nearest<From: Channel, To: Drawn>(before: From, after: To) {
   }
 
   // This is the nearest F32 or F64. A user's float rounds again, or may be finer near underflow.
-  rounded = To.at(level(before).float())
+  rounded = at_fraction<To>(level(before).float())
   allowed = level(rounded).minus(level(before)).abs()
   expect error.is_at_most(allowed.plus(level(before).times(Fraction(3e-16))).plus(Fraction(5e-324)))
 }

@@ -3,11 +3,11 @@ import composite { Channel, Premultiplied }
 import random { Rng }
 import sim
 import tasks
-import ./any_stack { any_channel, any_colour, any_straight }
 import ./converting { premultiplied, straight, video }
 import ./exact { level }
 import ./fraction { Fraction, ratio }
 import ./helpers/channels { Deep, Drawn, Faint, Normalised, Steps, Unit, UpTo, Vast, Video }
+import ./helpers/drawing { any_channel, any_colour, any_straight }
 
 test "a threshold of a half gives the nearest bytes" {
   colour = premultiplied<u16>(25_828, 25_829, 128, 51_400)

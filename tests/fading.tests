@@ -1,8 +1,8 @@
 import composite { Channel, Premultiplied }
 import sim
 import tasks
+import ./helpers/samples { Sample, pixel }
 import ./model
-import ./samples { Sample, pixel }
 
 // The opacity is the mask's alpha.
 fn error<C: Channel>(colour: Premultiplied<C>, mask: Premultiplied<C>) -> F64 {

@@ -1,12 +1,12 @@
 // Any stack, judged by exact fractions.
 import composite { Layer, Mode, Premultiplied, Straight, flatten, flatten_straight }
 import random { Rng }
-import ./any_stack { any_channel, any_colour, any_layers, any_straight }
 import ./exact { level }
 import ./fraction { Fraction, ratio }
 import ./helpers/channels { Deep, Drawn, Steps, StepsInF64, UpTo, Video }
+import ./helpers/drawing { any_channel, any_colour, any_layers, any_straight }
+import ./helpers/samples { pixel }
 import ./model
-import ./samples { pixel }
 import ./stack_model
 
 // `precision` is the part of itself that a float may be off by.

@@ -4,71 +4,53 @@ import composite { Channel, Mode, Operator, Premultiplied, Straight }
 import random { Rng }
 import ./exact { Layer, layers, level }
 import ./fraction { Fraction }
-import ./helpers/channels { Hundredths, UpTo }
+import ./helpers/channels { Drawn, Hundredths, UpTo, at_fraction }
 
-trait Floating: Channel {
-  // The smallest positive value is 2 to the minus this.
-  const depth: Int
-
-  // A result may be off by this part of itself, and by `underflow` more.
-  const precision: F64
-  const underflow: F64
-
-  rounded(value: F64) -> Self uses nothing
+// A float's result may be off by `precision` of itself, and by `underflow` more.
+trait Accurate: Drawn {
+  const precision: F64 = 1e-15
+  const underflow: F64 = 1e-307
 }
+
+F64 is Accurate
+Hundredths<n> is Accurate
 
 // These are half of the gap between two F32s.
-F32 is Floating {
-  depth = 149
+F32 is Accurate {
   precision = 6e-8
   underflow = 7.1e-46
-  fn rounded(value: F64) -> F32 { F32(value) }
-}
-
-F64 is Floating {
-  depth = 1074
-  precision = 1e-15
-  underflow = 1e-307
-  fn rounded(value: F64) -> F64 { value }
-}
-
-Hundredths<n> is Floating {
-  depth = 1074
-  precision = 1e-15
-  underflow = 1e-307
-  fn rounded(value: F64) -> Hundredths<n> { Hundredths<n>(value) }
 }
 
 // A channel from zero to full, which is often at an end or very near one.
-fn any_level<C: Floating>(edit rng: Rng) -> C {
+fn channel_of_any_size<C: Drawn>(edit rng: Rng) -> C {
   part = match rng.below(8) {
     0 => [0.0, 0.25, 0.5, 1.0][rng.below(4)]
     1 => 1.0
     2 => 1.0 - rng.float().ldexp(-rng.below(54))
     3 => rng.float().ldexp(-rng.below(54))
-    4 | 5 => rng.float().ldexp(-rng.below(C.depth))
+    4 | 5 => rng.float().ldexp(-rng.below(C.underflow_depth))
     else => rng.float()
   }
 
-  C.rounded(part * F64(C.full.widen()))
+  at_fraction<C>(part)
 }
 
-fn any_paint<C: Floating>(edit rng: Rng) -> Straight<C> {
+fn paint_of_any_size<C: Drawn>(edit rng: Rng) -> Straight<C> {
   Straight {
-    red: any_level<C>(edit rng),
-    green: any_level<C>(edit rng),
-    blue: any_level<C>(edit rng),
-    alpha: any_level<C>(edit rng),
+    red: channel_of_any_size<C>(edit rng),
+    green: channel_of_any_size<C>(edit rng),
+    blue: channel_of_any_size<C>(edit rng),
+    alpha: channel_of_any_size<C>(edit rng),
   }
 }
 
-fn any_part_of<C: Floating>(alpha: C, edit rng: Rng) -> C {
-  C.rounded(level(any_level<C>(edit rng)).float() * F64(alpha.widen()))
+fn any_part_of<C: Drawn>(alpha: C, edit rng: Rng) -> C {
+  C.at(level(channel_of_any_size<C>(edit rng)).float() * F64(alpha.widen()))
 }
 
 // This doesn't call `premultiplied`, since a fault there could keep faint colours out of the tests.
-fn any_colour<C: Floating>(edit rng: Rng) -> Premultiplied<C> {
-  alpha = any_level<C>(edit rng)
+fn colour_of_any_size<C: Drawn>(edit rng: Rng) -> Premultiplied<C> {
+  alpha = channel_of_any_size<C>(edit rng)
   Premultiplied {
     red: any_part_of(alpha, edit rng),
     green: any_part_of(alpha, edit rng),
@@ -77,17 +59,17 @@ fn any_colour<C: Floating>(edit rng: Rng) -> Premultiplied<C> {
   }
 }
 
-fn expect_near<C: Floating>(actual: Fraction, wanted: Fraction, further: F64 = 0.0) {
+fn expect_near<C: Accurate>(actual: Fraction, wanted: Fraction, further: F64 = 0.0) {
   allowed = wanted.float() * C.precision + C.underflow + further
   expect actual.minus(wanted).abs().float() <= allowed
 }
 
-fn expect_layer<C: Floating>(actual: Layer, wanted: Layer) {
+fn expect_layer<C: Accurate>(actual: Layer, wanted: Layer) {
   expect_near<C>(actual.value, wanted.value)
   expect_near<C>(actual.alpha, wanted.alpha)
 }
 
-fn expect_straightening<C: Floating>(colour: Premultiplied<C>) {
+fn expect_straightening<C: Accurate>(colour: Premultiplied<C>) {
   // Multiplying by a full that isn't whole can underflow, and dividing by the alpha magnifies that.
   (full, alpha) = (F64(C.full.widen()), F64(colour.alpha.widen()))
   underflow = if full == full.floor() or alpha == 0.0 { 0.0 } else { 5e-324 / alpha }
@@ -98,8 +80,8 @@ fn expect_straightening<C: Floating>(colour: Premultiplied<C>) {
   }
 }
 
-fn expect_conversions<C: Floating>(edit rng: Rng) {
-  paint = any_paint<C>(edit rng)
+fn expect_conversions<C: Accurate>(edit rng: Rng) {
+  paint = paint_of_any_size<C>(edit rng)
   colour = paint.premultiplied()
   expect colour.alpha == paint.alpha
   for i, channel in [paint.red, paint.green, paint.blue] {
@@ -125,8 +107,8 @@ test "floats of any size convert both ways" (seed: u64) {
   expect_conversions<F64>(edit rng)
 }
 
-fn expect_fading<C: Floating>(edit rng: Rng) {
-  (colour, opacity) = (any_colour<C>(edit rng), any_level<C>(edit rng))
+fn expect_fading<C: Accurate>(edit rng: Rng) {
+  (colour, opacity) = (colour_of_any_size<C>(edit rng), channel_of_any_size<C>(edit rng))
   faded = layers(colour.faded(opacity))
   for i, layer in layers(colour) {
     expect_near<C>(faded[i].value, layer.value.times(level(opacity)))
@@ -140,8 +122,8 @@ test "floats of any size fade" (seed: u64) {
   expect_fading<F64>(edit rng)
 }
 
-fn expect_operators<C: Floating>(edit rng: Rng) {
-  (source, backdrop) = (any_colour<C>(edit rng), any_colour<C>(edit rng))
+fn expect_operators<C: Accurate>(edit rng: Rng) {
+  (source, backdrop) = (colour_of_any_size<C>(edit rng), colour_of_any_size<C>(edit rng))
   (tops, bottoms) = (layers(source), layers(backdrop))
   for operator in Operator.all {
     for i, layer in layers(source.composite(backdrop, operator)) {
@@ -156,7 +138,7 @@ test "each operator follows the standard for floats of any size" (seed: u64) {
   expect_operators<F64>(edit rng)
 }
 
-fn expect_mode<C: Floating>(
+fn expect_mode<C: Accurate>(
   source: Premultiplied<C>,
   backdrop: Premultiplied<C>,
   mode: Mode,
@@ -178,20 +160,30 @@ test "each mode follows the standard for floats of any size" (seed: u64) {
   for mode in Mode.all {
     // With source-in, nothing but the overlap is left to hide an error.
     for operator in [:source_in, Operator.all[rng.below(Operator.all.size)]] {
-      expect_mode(any_colour<F32>(edit rng), any_colour<F32>(edit rng), mode, operator)
-      expect_mode(any_colour<F64>(edit rng), any_colour<F64>(edit rng), mode, operator)
+      expect_mode(
+        colour_of_any_size<F32>(edit rng),
+        colour_of_any_size<F32>(edit rng),
+        mode,
+        operator,
+      )
+      expect_mode(
+        colour_of_any_size<F64>(edit rng),
+        colour_of_any_size<F64>(edit rng),
+        mode,
+        operator,
+      )
     }
   }
 }
 
-fn expect_own_float<C: Floating>(edit rng: Rng) {
+fn expect_own_float<C: Accurate>(edit rng: Rng) {
   expect_conversions<C>(edit rng)
-  expect_straightening(any_colour<C>(edit rng))
+  expect_straightening(colour_of_any_size<C>(edit rng))
   expect_fading<C>(edit rng)
   expect_operators<C>(edit rng)
   for mode in Mode.all {
     operator = Operator.all[rng.below(Operator.all.size)]
-    expect_mode(any_colour<C>(edit rng), any_colour<C>(edit rng), mode, operator)
+    expect_mode(colour_of_any_size<C>(edit rng), colour_of_any_size<C>(edit rng), mode, operator)
   }
 }
 
@@ -205,15 +197,15 @@ test "a user's float follows the standard, whatever its full is" (seed: u64) {
 }
 
 // Its channels are white, black and a grey, in any order.
-fn any_contrast<C: Floating>(edit rng: Rng) -> Premultiplied<C> {
-  alpha = any_level<C>(edit rng)
-  var channels = [alpha, C.zero, C.rounded(rng.float() * F64(alpha.widen()))]
+fn any_contrast<C: Drawn>(edit rng: Rng) -> Premultiplied<C> {
+  alpha = channel_of_any_size<C>(edit rng)
+  var channels = [alpha, C.zero, C.at(rng.float() * F64(alpha.widen()))]
   rng.shuffle(edit channels)
   [red, green, blue] = channels
   Premultiplied { red, green, blue, alpha }
 }
 
-fn expect_ends_are_exact<C: Floating>(edit rng: Rng, mode: Mode, operator: Operator) {
+fn expect_ends_are_exact<C: Accurate>(edit rng: Rng, mode: Mode, operator: Operator) {
   (source, backdrop) = (any_contrast<C>(edit rng), any_contrast<C>(edit rng))
   (tops, bottoms) = (layers(source), layers(backdrop))
   for i, layer in layers(source.blend(backdrop, mode, operator)) {
@@ -242,7 +234,7 @@ test "a float that the standard makes white or black is exactly that" (seed: u64
   }
 }
 
-fn expect_kept<C: Floating>(faint: C) {
+fn expect_kept<C: Drawn>(faint: C) {
   paint = Straight { red: C.full, green: C.zero, blue: C.full, alpha: faint }
   colour = Premultiplied { red: faint, green: C.zero, blue: faint, alpha: faint }
   black = Premultiplied { red: C.zero, green: C.zero, blue: C.zero, alpha: C.full }
@@ -251,9 +243,13 @@ fn expect_kept<C: Floating>(faint: C) {
   expect colour.over(black) == Premultiplied { ..colour, alpha: C.full }
 }
 
+fn expect_any_faint_kept<C: Drawn>() {
+  for depth in 0..=C.underflow_depth { expect_kept(C.at(F64.ldexp(1.0, -depth))) }
+}
+
 test "a faint colour isn't lost, down to the smallest float" {
-  for depth in 0..=F32.depth { expect_kept(F32(F64.ldexp(1.0, -depth))) }
-  for depth in 0..=F64.depth { expect_kept(F64.ldexp(1.0, -depth)) }
+  expect_any_faint_kept<F32>()
+  expect_any_faint_kept<F64>()
 }
 
 test "soft light doesn't turn a faint white black" {

@@ -1,6 +1,6 @@
 import composite { Channel, Mode, Operator, Premultiplied }
+import ./helpers/samples { Sample, pixel }
 import ./model
-import ./samples { Sample, pixel }
 
 fn opaque(red: u8, green: u8, blue: u8) -> Premultiplied<u8> {
   Premultiplied { red, green, blue, alpha: 255 }

@@ -1,10 +1,10 @@
 // Floats whose zero isn't 0.
 import composite { Channel, Layer, Mode, Premultiplied, flatten }
 import random { Rng }
-import ./any_stack { any_colour, any_layers }
 import ./converting { premultiplied }
 import ./exact
-import ./helpers/channels { Drawn }
+import ./helpers/channels { at_fraction }
+import ./helpers/drawing { any_colour, any_layers }
 import ./helpers/offsets {
   Cryostat, Divided, Double, Lung, Offset, Polar, Pressure, Range, Signed, Thermal, Tissue,
 }
@@ -83,9 +83,9 @@ fn expect_exact<R: Range>(layers: [Layer<Offset<R>>], backdrop: Premultiplied<Of
 fn expect_squeezed_grey_is_kept<R: Range>(edit rng: Rng) {
   slight = (1.0 + rng.float()).ldexp(-10 - rng.below(12))
   for (near, squeeze, count) in [(slight, Mode.multiply, 4), (1.0 - slight, Mode.screen, 2)] {
-    start = grey<R>(Offset<R>.at(near).value)
+    start = grey<R>(at_fraction<Offset<R>>(near).value)
     squeezed = List.filled(1 + rng.below(count), Layer(:premultiplied(start), mode: squeeze))
-    light = grey<R>(Offset<R>.at([0.0, 1.0, slight, 1.0 - slight][rng.below(4)]).value)
+    light = grey<R>(at_fraction<Offset<R>>([0.0, 1.0, slight, 1.0 - slight][rng.below(4)]).value)
     for mode in Mode.all {
       expect_exact(squeezed + [Layer(:premultiplied(light), mode: mode)], start)
     }

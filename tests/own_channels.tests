@@ -2,15 +2,12 @@
 import composite { Arithmetic, Channel, Mode, Operator, Premultiplied, Straight, rounded_quotient }
 import sim
 import tasks
-import ./helpers/channels { Deep, Faulty, Steps, StepsInF64, UpTo, Video }
+import ./helpers/channels { Deep, Drawn, Faulty, Steps, StepsInF64, UpTo, Video }
+import ./helpers/samples { Sample, at_word, pixel }
 import ./model
-import ./samples { Sample, pixel }
 
-// Spreads a word evenly from 0 to full.
-fn scaled(word: u16, full: Int) -> Int { Int(word) * full / 65_535 }
-
-fn expect_standard<C: Channel>(source: Sample, backdrop: Sample, channel: fn(u16) -> C) {
-  (top, bottom) = (source.colour(channel), backdrop.colour(channel))
+fn expect_standard<C: Drawn>(source: Sample, backdrop: Sample) {
+  (top, bottom) = (source.colour<C>(), backdrop.colour<C>())
   steps = F64(C.full.widen())
   for mode in Mode.all {
     expect pixel(Premultiplied<C>.transparent().blend(bottom, mode)) == pixel(bottom)
@@ -22,20 +19,20 @@ fn expect_standard<C: Channel>(source: Sample, backdrop: Sample, channel: fn(u16
 }
 
 test "a 20-bit fixed-point channel follows the standard" (source: Sample, backdrop: Sample) {
-  expect_standard(source, backdrop, word => Steps<1_048_576> { count: scaled(word, 1_048_576) })
+  expect_standard<Steps<1_048_576>>(source, backdrop)
 }
 
 test "a channel whose zero isn't 0 follows the standard" (source: Sample, backdrop: Sample) {
-  expect_standard(source, backdrop, word => Video { level: u8(16 + scaled(word, 219)) })
+  expect_standard<Video>(source, backdrop)
 }
 
 test "a channel with its own arithmetic follows the standard" (source: Sample, backdrop: Sample) {
-  expect_standard(source, backdrop, word => Deep(u32(scaled(word, 0xffff_ffff))))
+  expect_standard<Deep>(source, backdrop)
 }
 
 test "a channel with F64's arithmetic follows the standard" (source: Sample, backdrop: Sample) {
-  expect_standard(source, backdrop, word => StepsInF64<100>(u32(scaled(word, 100))))
-  expect_standard(source, backdrop, word => StepsInF64<16_777_215>(u32(scaled(word, 0xff_ffff))))
+  expect_standard<StepsInF64<100>>(source, backdrop)
+  expect_standard<StepsInF64<16_777_215>>(source, backdrop)
 }
 
 // The error is in steps.
@@ -43,8 +40,9 @@ fn expect_nearest<C: Channel>(actual: C, wanted: F64) {
   expect (F64(actual.widen()) - wanted).abs() < 0.500_01
 }
 
-fn expect_converts_and_fades<C: Channel>(sample: Sample, channel: fn(u16) -> C) {
-  (level, alpha, opacity) = (channel(sample.red), channel(sample.alpha), channel(sample.blue))
+fn expect_converts_and_fades<C: Drawn>(sample: Sample) {
+  (level, alpha, opacity) =
+    (at_word<C>(sample.red), at_word<C>(sample.alpha), at_word<C>(sample.blue))
   full = F64(C.full.widen())
   colour = Straight { red: level, green: C.zero, blue: C.full, alpha }.premultiplied()
   expect colour.green == C.zero and colour.blue == alpha and colour.alpha == alpha
@@ -65,18 +63,18 @@ fn expect_converts_and_fades<C: Channel>(sample: Sample, channel: fn(u16) -> C) 
 }
 
 test "each of these channels converts and fades to the nearest step" (sample: Sample) {
-  expect_converts_and_fades(sample, word => Steps<1_048_576> { count: scaled(word, 1_048_576) })
-  expect_converts_and_fades(sample, word => Video { level: u8(16 + scaled(word, 219)) })
-  expect_converts_and_fades(sample, word => Deep(u32(scaled(word, 0xffff_ffff))))
-  expect_converts_and_fades(sample, word => StepsInF64<100>(u32(scaled(word, 100))))
-  expect_converts_and_fades(sample, word => StepsInF64<16_777_215>(u32(scaled(word, 0xff_ffff))))
+  expect_converts_and_fades<Steps<1_048_576>>(sample)
+  expect_converts_and_fades<Video>(sample)
+  expect_converts_and_fades<Deep>(sample)
+  expect_converts_and_fades<StepsInF64<100>>(sample)
+  expect_converts_and_fades<StepsInF64<16_777_215>>(sample)
 }
 
 test "the largest products of a 20-bit channel fit in an Int" {
   (light, base) = (each(0, 32_767, 65_534, 65_535), each(1, 8_192, 16_383, 16_384, 65_534, 65_535))
   source = Sample { red: u16(light), green: 0, blue: 0, alpha: 65_535 }
   backdrop = Sample { red: u16(base), green: 0, blue: 0, alpha: 65_535 }
-  expect_standard(source, backdrop, word => Steps<1_048_576> { count: scaled(word, 1_048_576) })
+  expect_standard<Steps<1_048_576>>(source, backdrop)
 }
 
 test "a value outside a channel's own range is refused" {

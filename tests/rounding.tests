@@ -3,7 +3,7 @@ import composite { Arithmetic, Channel, Mode, Operator, Premultiplied, rounded_q
 import random { Rng }
 import ./exact { layers }
 import ./fraction { Fraction, ratio }
-import ./helpers/channels { Steps, Tenths, TenthsDown }
+import ./helpers/channels { Drawn, Steps, Tenths, TenthsDown }
 
 fn grey<C: Channel>(level: C, alpha: C) -> Premultiplied<C> {
   Premultiplied { red: level, green: level, blue: level, alpha }
@@ -40,17 +40,18 @@ fn expect_rounded<C: Channel of Int>(
   }
 }
 
-fn all_greys<C: Channel>(full: Int, channel: fn(Int) -> C) -> List<Premultiplied<C>> {
+fn all_greys<C: Drawn>() -> List<Premultiplied<C>> {
+  full = C.steps else panic("it's an integer")
   var greys = List<Premultiplied<C>>()
   for alpha in 0..=full {
-    for level in 0..=alpha { greys.push(grey(channel(level), channel(alpha))) }
+    for level in 0..=alpha { greys.push(grey(C.at(F64(level)), C.at(F64(alpha)))) }
   }
 
   greys
 }
 
-fn expect_all_rounded<C: Channel of Int>(mode: Mode, operator: Operator = :source_over) {
-  greys = all_greys(C.full.widen(), count => C.nearest(count, 1))
+fn expect_all_rounded<C: Drawn of Int>(mode: Mode, operator: Operator = :source_over) {
+  greys = all_greys<C>()
   for source in greys {
     for backdrop in greys { expect_rounded(source, backdrop, mode, operator) }
   }
@@ -145,8 +146,8 @@ test "with other arithmetic or another rule for halves, dodge and burn add 1 / f
   }
 
   allowed = ratio(1, 2).plus(further)
-  expect_all_within(all_greys(10, count => Tenths(u8(count))), mode, allowed)
-  expect_all_within(all_greys(10, count => TenthsDown(u8(count))), mode, allowed)
+  expect_all_within(all_greys<Tenths>(), mode, allowed)
+  expect_all_within(all_greys<TenthsDown>(), mode, allowed)
 }
 
 fn grey_24(level: Int, alpha: Int = 16_777_215) -> Premultiplied<Steps<16_777_215>> {

@@ -4,10 +4,10 @@ import composite {
   flatten_straight,
 }
 import random { Rng }
-import ./any_stack {
+import ./helpers/channels { Deep, Drawn, Faint, Normalised, Steps, UpTo, Vast, Video }
+import ./helpers/drawing {
   any_channel, any_clipped, any_colour, any_layer, any_layers, any_mode, any_straight, any_strength,
 }
-import ./helpers/channels { Deep, Drawn, Faint, Normalised, Steps, UpTo, Vast, Video }
 
 type Unwanted = hidden | clipped
 

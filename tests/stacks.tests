@@ -3,23 +3,16 @@ import composite { Channel, Premultiplied, Straight }
 import random { Rng }
 import ./exact { Layer }
 import ./fraction { Fraction, ratio }
+import ./helpers/channels { Drawn, at_fraction }
 
 // Most layers are faint, since a few strong ones would hide the errors of all those below.
-fn any_layers<C: Channel>(
-  edit rng: Rng,
-  opacity: F64,
-  channel: fn(F64) -> C,
-) -> List<Premultiplied<C>> {
+fn faint_layers<C: Drawn>(edit rng: Rng, opacity: F64) -> List<Premultiplied<C>> {
   count = 2 + rng.below(63)
   strongest = [0.01, 0.05, 0.25, 1.0][rng.below(4)]
   List.filled_by(count, _ => {
-    paint = Straight {
-      red: channel(rng.float()),
-      green: channel(0.0),
-      blue: channel(1.0),
-      alpha: channel(opacity * if rng.below(count) == 0 { 1.0 } else { rng.float() * strongest }),
-    }
-
+    red = at_fraction<C>(rng.float())
+    strength = if rng.below(count) == 0 { 1.0 } else { rng.float() * strongest }
+    paint = Straight { red, green: C.zero, blue: C.full, alpha: at_fraction<C>(opacity * strength) }
     paint.premultiplied()
   })
 }
@@ -60,13 +53,8 @@ fn unrounded<C: Channel>(layers: [Premultiplied<C>]) -> List<Layer> {
 }
 
 // `allowed` is the error for each `over`, given the exact alpha of the whole stack.
-fn expect_close<C: Channel>(
-  edit rng: Rng,
-  opacity: F64,
-  channel: fn(F64) -> C,
-  allowed: fn(Fraction) -> Fraction,
-) {
-  layers = any_layers(edit rng, opacity, channel)
+fn expect_close<C: Drawn>(edit rng: Rng, opacity: F64, allowed: fn(Fraction) -> Fraction) {
+  layers = faint_layers<C>(edit rng, opacity)
   wanted = unrounded(layers)
   limit = allowed(wanted[0].alpha).times(ratio(layers.size - 1))
   for grouping in Grouping.all {
@@ -79,15 +67,15 @@ fn expect_close<C: Channel>(
 
 test "up to 64 integer layers, grouped in any way, lose a step each at most" (seed: u64) {
   var rng = random.new(seed)
-  expect_close(edit rng, 1.0, level => u8((level * 255.0).round()), _ => ratio(1, 255))
-  expect_close(edit rng, 1.0, level => u16((level * 65_535.0).round()), _ => ratio(1, 65_535))
+  expect_close<u8>(edit rng, 1.0, _ => ratio(1, 255))
+  expect_close<u16>(edit rng, 1.0, _ => ratio(1, 65_535))
 }
 
 test "up to 64 float layers, grouped in any way, lose little of their alpha each" (seed: u64) {
   var rng = random.new(seed)
   opacity = [1.0, 1e-20][rng.below(2)]
-  expect_close(edit rng, opacity, level => F32(level), alpha => alpha.times(Fraction(1.2e-7)))
-  expect_close(edit rng, opacity, level => level, alpha => alpha.times(Fraction(1e-15)))
+  expect_close<F32>(edit rng, opacity, alpha => alpha.times(Fraction(1.2e-7)))
+  expect_close<F64>(edit rng, opacity, alpha => alpha.times(Fraction(1e-15)))
 }
 
 // Each veil darkens the grey by just under half a step, which rounds to nothing.

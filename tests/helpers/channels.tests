@@ -1,35 +1,48 @@
 // The channel types that the tests use, such as a user would bring.
 import composite { Arithmetic, Channel, rounded_quotient }
 
+// How a test makes a channel of any type.
 pub trait Drawn: Channel {
   // How many steps there are from zero to full, or none for a float.
-  const steps: Int?
+  const steps: Int? = none
 
-  // A float is drawn as near to an end as 2 to the minus one of these.
+  // The numbers that `at` takes for zero and for full.
+  const ends: (F64, F64) = (0.0, F64(Self.steps else 1))
+
+  // The smallest positive float of its kind is 2 to the minus this.
+  const underflow_depth: Int = 1_074
+
+  // `any_channel` draws a float as near to an end as 2 to the minus one of these.
   const depths: [Int; 3] = [3, 10, 20]
 
-  // Takes an integer's step, or a float's fraction of full.
-  at(position: F64) -> Self uses nothing
+  // Takes an integer's count of steps above zero, or a float's own value.
+  at(number: F64) -> Self uses nothing
+}
+
+// The channel that's this fraction of the way from zero to full.
+pub fn at_fraction<C: Drawn>(fraction: F64) -> C {
+  (zero, full) = C.ends
+  number = zero + fraction * (full - zero)
+  min(C.at(if C.steps is none { number } else { number.round() }), C.full)
 }
 
 pub u8 is Drawn {
   steps = 255
-  fn at(position: F64) -> u8 { u8(position) }
+  fn at(number: F64) -> u8 { u8(number) }
 }
 
 pub u16 is Drawn {
   steps = 65_535
-  fn at(position: F64) -> u16 { u16(position) }
+  fn at(number: F64) -> u16 { u16(number) }
 }
 
 pub F32 is Drawn {
-  steps = none
-  fn at(position: F64) -> F32 { F32(position) }
+  underflow_depth = 149
+  fn at(number: F64) -> F32 { F32(number) }
 }
 
 pub F64 is Drawn {
-  steps = none
-  fn at(position: F64) -> F64 { position }
+  fn at(number: F64) -> F64 { number }
 }
 
 // An integer with n steps, that uses Int. Up to 2^20, all of its products fit in one. If n is even,
@@ -49,7 +62,7 @@ pub Steps<n> is Channel {
 
 pub Steps<n> is Drawn {
   steps = n
-  fn at(position: F64) -> Steps<n> { Steps<n> { count: Int(position) } }
+  fn at(number: F64) -> Steps<n> { Steps<n> { count: Int(number) } }
 }
 
 // The same, but it uses F64's arithmetic.
@@ -67,7 +80,7 @@ pub StepsInF64<n> is Channel {
 
 pub StepsInF64<n> is Drawn {
   steps = n
-  fn at(position: F64) -> StepsInF64<n> { StepsInF64<n>(u32(position)) }
+  fn at(number: F64) -> StepsInF64<n> { StepsInF64<n>(u32(number)) }
 }
 
 // An integer with n steps that widens to a full of 1, so that widening it rounds.
@@ -86,7 +99,7 @@ pub Unit<n> is Channel {
 
 pub Unit<n> is Drawn {
   steps = n
-  fn at(position: F64) -> Unit<n> { Unit<n> { count: Int(position) } }
+  fn at(number: F64) -> Unit<n> { Unit<n> { count: Int(number) } }
 }
 
 // A 24-bit channel that widens to the range of a 32-bit one, so its steps are large, and not whole.
@@ -104,7 +117,7 @@ pub Stretched is Channel {
 
 pub Stretched is Drawn {
   steps = 10_000_000
-  fn at(position: F64) -> Stretched { Stretched(u32(position)) }
+  fn at(number: F64) -> Stretched { Stretched(u32(number)) }
 }
 
 // Broadcast video, whose zero isn't 0. It's a record, and has no operators of its own.
@@ -123,7 +136,7 @@ pub Video is Channel {
 
 pub Video is Drawn {
   steps = 219
-  fn at(position: F64) -> Video { Video { level: 16 + u8(position) } }
+  fn at(number: F64) -> Video { Video { level: 16 + u8(number) } }
 }
 
 // A 32-bit channel, which brings its own arithmetic because its products don't fit in an Int.
@@ -154,7 +167,7 @@ pub Deep is Channel {
 
 pub Deep is Drawn {
   steps = 0xffff_ffff
-  fn at(position: F64) -> Deep { Deep(u32(position)) }
+  fn at(number: F64) -> Deep { Deep(u32(number)) }
 }
 
 // An integer with n steps and arithmetic of its own, whose halves go down.
@@ -173,7 +186,7 @@ pub Downward<n> is Channel {
 
 pub Downward<n> is Drawn {
   steps = n
-  fn at(position: F64) -> Downward<n> { Downward<n> { count: Int(position) } }
+  fn at(number: F64) -> Downward<n> { Downward<n> { count: Int(number) } }
 }
 
 // An integer that's wider than an F64.
@@ -211,7 +224,7 @@ pub Word is Channel {
 
 pub Word is Drawn {
   steps = 65_535
-  fn at(position: F64) -> Word { Word(u16(position)) }
+  fn at(number: F64) -> Word { Word(u16(number)) }
 }
 
 // This has an even full, and arithmetic that keeps the default `times_fraction_before_rounding`.
@@ -240,6 +253,11 @@ pub Tenths is Channel {
   }
 }
 
+pub Tenths is Drawn {
+  steps = 10
+  fn at(number: F64) -> Tenths { Tenths(u8(number)) }
+}
+
 // This has an even full too, and its halves go down.
 pub type TenthsDown = distinct u8
 
@@ -251,6 +269,11 @@ pub TenthsDown is Channel {
   fn nearest(numerator: Int, denominator: Int) -> TenthsDown {
     TenthsDown(u8((numerator + (denominator - 1) / 2) / denominator))
   }
+}
+
+pub TenthsDown is Drawn {
+  steps = 10
+  fn at(number: F64) -> TenthsDown { TenthsDown(u8(number)) }
 }
 
 // Its `nearest` is a step too low, which takes black below zero.
@@ -289,8 +312,8 @@ pub Hundredths<n> is Channel {
 }
 
 pub Hundredths<n> is Drawn {
-  steps = none
-  fn at(position: F64) -> Hundredths<n> { Hundredths<n>(position * (F64(n) / 100.0)) }
+  ends = (0.0, F64(n) / 100.0)
+  fn at(number: F64) -> Hundredths<n> { Hundredths<n>(number) }
 }
 
 // A float from 0 to 255 that widens to a full of 1, so that even widening it and back rounds.
@@ -307,8 +330,8 @@ pub Normalised is Channel {
 }
 
 pub Normalised is Drawn {
-  steps = none
-  fn at(position: F64) -> Normalised { Normalised(position * 255.0) }
+  ends = (0.0, 255.0)
+  fn at(number: F64) -> Normalised { Normalised(number) }
 }
 
 // A float with arithmetic of its own, which is drawn all the way down to underflow.
@@ -330,9 +353,8 @@ pub Faint is Channel {
 }
 
 pub Faint is Drawn {
-  steps = none
   depths = [20, 54, 1_074]
-  fn at(position: F64) -> Faint { Faint(position) }
+  fn at(number: F64) -> Faint { Faint(number) }
 }
 
 // A float with the largest full that's allowed, which is drawn as far down too.
@@ -347,7 +369,7 @@ pub Vast is Channel {
 }
 
 pub Vast is Drawn {
-  steps = none
+  ends = (0.0, 1e70)
   depths = [20, 54, 1_074]
-  fn at(position: F64) -> Vast { Vast(position * 1e70) }
+  fn at(number: F64) -> Vast { Vast(number) }
 }

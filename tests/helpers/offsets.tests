@@ -26,10 +26,8 @@ pub Offset<R: Range> is Channel {
 }
 
 pub Offset<R: Range> is Drawn {
-  steps = none
-  fn at(position: F64) -> Offset<R> {
-    Offset<R> { value: min(R.stored(R.ends.0 + position * (R.ends.1 - R.ends.0)), R.ends.1) }
-  }
+  ends = R.ends
+  fn at(number: F64) -> Offset<R> { Offset<R> { value: R.stored(number) } }
 }
 
 pub type Signed {}

@@ -1,16 +1,16 @@
-// Draws stacks of layers, in any channel type.
+// Draws channels, colours and stacks of layers at random, in any channel type.
 import composite {
   Arithmetic, Channel, Clipped, Layer, Mode, Operator, Paint, Premultiplied, Straight,
 }
 import random { Rng }
-import ./helpers/channels { Drawn }
+import ./channels { Drawn, at_fraction }
 
 // It's often at an end, or next to one.
 pub fn any_channel<C: Drawn>(edit rng: Rng) -> C {
   if rng.below(3) == 0 { return [C.zero, C.full, C.full][rng.below(3)] }
   steps = C.steps else {
     slight = rng.float().ldexp(-rng.below(C.depths[rng.below(3)]))
-    return C.at([slight, 1.0 - slight, rng.float().powi(3)][rng.below(3)])
+    return at_fraction<C>([slight, 1.0 - slight, rng.float().powi(3)][rng.below(3)])
   }
 
   C.at(F64([1, steps - 1, steps / 3, rng.below(steps), rng.below(steps)][rng.below(5)]))
