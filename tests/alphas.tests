@@ -2,20 +2,12 @@
 import composite { Channel, Mode, Operator, Premultiplied, rounded_quotient }
 import random { Rng }
 import ./helpers/channels { Drawn, Normalised, Steps, UpTo, at_fraction }
+import ./helpers/colours { grey, premultiplied }
 
-fn rgba<C: Channel of F64>(red: F64, green: F64, blue: F64, alpha: F64) -> Premultiplied<C> {
-  Premultiplied {
-    red: C.nearest(red, 1.0),
-    green: C.nearest(green, 1.0),
-    blue: C.nearest(blue, 1.0),
-    alpha: C.nearest(alpha, 1.0),
-  }
-}
-
-fn white<C: Channel of F64>(alpha: F64) -> Premultiplied<C> { rgba<C>(alpha, alpha, alpha, alpha) }
+fn white<C: Drawn>(alpha: F64) -> Premultiplied<C> { grey<C>(alpha, alpha) }
 
 test "a faded shadow leaves paper opaque, in a float channel whose full is 255" {
-  shadow = rgba<UpTo<255>>(0.0, 0.0, 0.0, 50.0).faded(100.0)
+  shadow = grey<UpTo<255>>(0.0, 50.0).faded(100.0)
   shaded = shadow.over(white<UpTo<255>>(255.0))
   expect shaded.alpha == 255.0
   expect (F64(shaded.red) - 235.392_156_862_745).abs() < 1e-12
@@ -25,13 +17,14 @@ test "a glaze leaves paper opaque, and white on white is white, in a channel who
   paper = white<UpTo<100>>(100.0)
   expect white<UpTo<100>>(18.4).over(paper) == paper
 
-  (red, grey) = (rgba<UpTo<100>>(18.4, 0.0, 0.0, 18.4), rgba<UpTo<100>>(50.0, 50.0, 50.0, 100.0))
-  expect red.blend(grey, :multiply).alpha == 100.0
-  expect red.blend(grey, :multiply, :source_atop).alpha == 100.0
+  (red, slate) = (premultiplied<UpTo<100>>(18.4, 0.0, 0.0, 18.4), grey<UpTo<100>>(50.0))
+  expect red.blend(slate, :multiply).alpha == 100.0
+  expect red.blend(slate, :multiply, :source_atop).alpha == 100.0
 }
 
 test "tinting atop an F64 colour keeps its alpha" {
-  tinted = rgba<F64>(0.3, 0.0, 0.0, 0.3).composite(rgba<F64>(0.0, 0.0, 0.8, 0.8), :source_atop)
+  blue = premultiplied<F64>(0.0, 0.0, 0.8, 0.8)
+  tinted = premultiplied<F64>(0.3, 0.0, 0.0, 0.3).composite(blue, :source_atop)
   expect tinted.alpha == 0.8
   expect (tinted.red - 0.24).abs() < 1e-15 and (tinted.blue - 0.56).abs() < 1e-15
 }
@@ -46,9 +39,9 @@ test "fading by full changes nothing, in a channel whose full is 100" {
 }
 
 // The red is white, the green is black and the blue is a grey. The arguments are from 0 to 1.
-fn contrast<C: Drawn>(alpha: F64, grey: F64) -> Premultiplied<C> {
+fn contrast<C: Drawn>(alpha: F64, blue: F64) -> Premultiplied<C> {
   top = at_fraction<C>(alpha)
-  Premultiplied { red: top, green: C.zero, blue: at_fraction<C>(alpha * grey), alpha: top }
+  Premultiplied { red: top, green: C.zero, blue: at_fraction<C>(alpha * blue), alpha: top }
 }
 
 // The alpha that the result has to have, if there's to be no rounding.

@@ -1,16 +1,7 @@
 // Converting colours to other channel types.
 import composite { Channel, Premultiplied, Straight }
 import ./helpers/channels { Deep, Steps, UpTo, Video }
-
-pub fn straight<C: Channel>(red: C, green: C, blue: C, alpha: C) -> Straight<C> {
-  Straight { red, green, blue, alpha }
-}
-
-pub fn premultiplied<C: Channel>(red: C, green: C, blue: C, alpha: C) -> Premultiplied<C> {
-  Premultiplied { red, green, blue, alpha }
-}
-
-pub fn video(level: u8) -> Video { Video { level } }
+import ./helpers/colours { premultiplied, straight }
 
 test "bytes convert to 16 bits and to floats, and back" {
   orange = premultiplied<u8>(200, 100, 50, 255)
@@ -42,7 +33,8 @@ test "floats convert to bytes, and to a user's integer or float" {
 
 test "bytes convert to a channel whose zero isn't 0, and back" {
   azure = straight<u8>(0, 128, 255, 255)
-  expect azure.converted<Video>() == straight(video(16), video(126), video(235), video(235))
+  Straight { red, green, blue, alpha } = azure.converted<Video>()
+  expect (red.level, green.level, blue.level, alpha.level) == (16, 126, 235, 235)
   expect azure.converted<Video>().converted<u8>() == azure
 }
 
@@ -52,8 +44,8 @@ test "bytes convert to a channel with arithmetic of its own" {
 }
 
 fn expect_bytes_survive<C: Channel>(byte: u8) {
-  paint = straight<u8>(byte, 255 - byte, byte / 2, byte)
-  colour = premultiplied<u8>(byte, 0, byte / 2, byte)
+  paint = Straight { red: byte, green: 255 - byte, blue: byte / 2, alpha: byte }
+  colour = Premultiplied<u8> { red: byte, green: 0, blue: byte / 2, alpha: byte }
   expect paint.converted<C>().converted<u8>() == paint
   expect colour.converted<C>().converted<u8>() == colour
   for threshold in [0.0, 1e-9, 0.5, 1.0 - 1e-9, 1.0] {

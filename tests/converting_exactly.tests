@@ -1,13 +1,13 @@
 // Converting between each pair of many channel types, judged by exact fractions.
 import composite { Channel, Premultiplied, Straight }
 import random { Rng }
-import ./converting { premultiplied, straight }
 import ./exact { level }
 import ./fraction { Fraction, ratio }
 import ./helpers/channels {
   Deep, Downward, Drawn, Faint, Normalised, SixtyBit, Steps, StepsInF64, Unit, UpTo, Vast, Video,
   at_fraction,
 }
+import ./helpers/colours { premultiplied, straight }
 import ./helpers/drawing { any_colour, any_straight }
 
 fn expect_nearest<From: Channel, To: Drawn>(before: From, after: To) {
@@ -85,7 +85,7 @@ test "a user's float of any size converts to the nearest value of any type" (see
 }
 
 fn convert<From: Channel, To: Channel>(channel: From) -> To {
-  straight(channel, channel, channel, channel).converted<To>().red
+  Straight { red: channel, green: channel, blue: channel, alpha: channel }.converted<To>().red
 }
 
 test "a supplied float is the very nearest to an integer or to the other float" (word: u16) {

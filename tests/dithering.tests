@@ -1,12 +1,12 @@
 // Converting colours to bytes by a threshold.
-import composite { Channel, Premultiplied }
+import composite { Channel, Premultiplied, Straight }
 import random { Rng }
 import sim
 import tasks
-import ./converting { premultiplied, straight, video }
 import ./exact { level }
 import ./fraction { Fraction, ratio }
 import ./helpers/channels { Deep, Drawn, Faint, Normalised, Steps, Unit, UpTo, Vast, Video }
+import ./helpers/colours { premultiplied, straight }
 import ./helpers/drawing { any_channel, any_colour, any_straight }
 
 test "a threshold of a half gives the nearest bytes" {
@@ -35,14 +35,14 @@ test "a fraction that equals the threshold goes up, and alpha isn't dithered" {
 test "each grey comes back from 32-bit floats unchanged" {
   threshold = each(0.0, 0.5, 1.0)
   for byte in 0..=255 {
-    grey = straight(u8(byte), u8(byte), u8(byte), 255)
+    grey = straight<u8>(F64(byte), F64(byte), F64(byte))
     expect grey.converted<F32>().dithered(threshold) == grey
     expect grey.premultiplied().converted<F32>().dithered(threshold) == grey.premultiplied()
   }
 }
 
 test "a channel whose zero isn't 0 is dithered" {
-  azure = straight(video(16), video(126), video(235), video(235))
+  azure = straight<Video>(0, 110, 219)  // Its levels are 16, 126 and 235.
   expect azure.dithered(0.05) == straight<u8>(0, 129, 255, 255)
 }
 
@@ -71,7 +71,7 @@ test "a translucent white stays white, so that a colour burn spares it" {
 }
 
 fn dither<C: Channel>(channel: C, threshold: F64) -> u8 {
-  straight(channel, channel, channel, C.full).dithered(threshold).red
+  Straight { red: channel, green: channel, blue: channel, alpha: C.full }.dithered(threshold).red
 }
 
 test "a value is a byte within a thousandth of a step, and no further" {

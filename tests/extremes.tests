@@ -2,17 +2,7 @@
 // either end of the range can become the whole range.
 import composite { Channel, Layer, Mode, Premultiplied, Straight, flatten, flatten_straight }
 import ./helpers/channels { Deep, Drawn, Normalised, Steps, StepsInF64, Stretched, Unit, Video }
-
-fn grey<C: Drawn>(position: F64) -> Premultiplied<C> {
-  level = C.at(position)
-  Premultiplied { red: level, green: level, blue: level, alpha: C.full }
-}
-
-// Lays opaque greys on another, each in its mode.
-fn stacked<C: Drawn>(backdrop: F64, greys: [(F64, Mode)]) -> Premultiplied<C> {
-  layers = greys.map(((level, mode)) => Layer(:premultiplied(grey<C>(level)), mode: mode))
-  flatten(layers, grey<C>(backdrop))
-}
+import ./helpers/colours { grey, stacked }
 
 fn full_steps<C: Drawn>() -> F64 { F64(C.steps else panic("it's an integer")) }
 
@@ -47,16 +37,12 @@ test "a stack only just clips in the same way if the steps widen to large fracti
   expect_all_only_just_clip<Stretched>()
 }
 
-fn unit_grey<n>(count: Int, alpha: Int) -> Premultiplied<Unit<n>> {
-  level = Unit<n> { count }
-  Premultiplied { red: level, green: level, blue: level, alpha: Unit<n> { count: alpha } }
-}
-
 test "a blend that only just clips gives white or black, though widening rounds" {
   for source in 5..=100 by 5 {
     for backdrop in 5..=100 by 5 {
-      light = unit_grey<100>(source / 5, source)
-      dodged = light.blend(unit_grey<100>(backdrop / 5 * 4, backdrop), :colour_dodge, :source_in)
+      light = grey<Unit<100>>(F64(source / 5), F64(source))
+      base = grey<Unit<100>>(F64(backdrop / 5 * 4), F64(backdrop))
+      dodged = light.blend(base, :colour_dodge, :source_in)
       expect dodged.red == dodged.alpha
     }
   }

@@ -4,12 +4,7 @@ import composite {
   Arithmetic, Channel, Layer, Mode, Premultiplied, Straight, flatten, flatten_straight,
 }
 import ./helpers/channels { Deep, Drawn, Steps, StepsInF64, Unit, Word }
-
-fn grey<C: Drawn>(level: Int, alpha: Int? = none) -> Premultiplied<C> {
-  value = C.at(F64(level))
-  top = alpha.map(count => C.at(F64(count))) else C.full
-  Premultiplied { red: value, green: value, blue: value, alpha: top }
-}
+import ./helpers/colours { grey, stacked }
 
 type FixedPoint = Steps<65_536>
 
@@ -22,17 +17,15 @@ test "a 16.16 fixed-point channel blends to the nearest step" {
     == grey<FixedPoint>(1, 32_769)
 }
 
-fn layer<C: Drawn>(level: Int, mode: Mode) -> Layer<C> {
-  Layer(:premultiplied(grey<C>(level)), mode: mode)
-}
-
 fn expect_every_complement_clips<C: Drawn>() {
-  full = C.steps else panic("it's an integer")
+  steps = C.steps else panic("it's an integer")
+  full = F64(steps)
   (black, white) = (grey<C>(0), grey<C>(full))
-  for g in 1..full {
+  for count in 1..steps {
+    g = F64(count)
     (base, light) = (grey<C>(g), grey<C>(full - g))
-    expect flatten([layer<C>(full - g, :colour_dodge), layer<C>(0, :colour_burn)], base) == white
-    expect flatten([layer<C>(full - g, :colour_burn), layer<C>(full, :colour_dodge)], base) == black
+    expect stacked<C>(g, [(full - g, :colour_dodge), (0, :colour_burn)]) == white
+    expect stacked<C>(g, [(full - g, :colour_burn), (full, :colour_dodge)]) == black
     expect light.blend(base, :colour_dodge) == white and light.blend(base, :colour_burn) == black
   }
 }
@@ -54,7 +47,7 @@ test "a 16-bit channel converts to the nearest of 32 bits" {
 type Scan = StepsInF64<2_147_483_648>
 
 test "a channel whose full is 2^31 keeps its exact alphas, and a faint black" {
-  (tint, faint) = (grey<Scan>(1 << 29, 1 << 30), grey<Scan>(0, 63))
+  (tint, faint) = (grey<Scan>(0x2000_0000, 0x4000_0000), grey<Scan>(0, 63))
   expect tint.blend(grey<Scan>(0, 1_000_001), :multiply, :source_atop).alpha == 1_000_001
   expect tint.composite(faint, :source_atop).alpha == 63
   expect grey<Scan>(0, 1_000).faded(Scan.full).alpha == 1_000

@@ -1,45 +1,44 @@
 import composite { Channel, Mode, Operator, Premultiplied }
+import ./helpers/colours { premultiplied }
 import ./helpers/samples { Sample, pixel }
 import ./model
 
-fn opaque(red: u8, green: u8, blue: u8) -> Premultiplied<u8> {
-  Premultiplied { red, green, blue, alpha: 255 }
-}
-
 // The source is 0.2, 0.6 and 0.8, and the backdrop is 0.8, 0.2 and 0.4.
 table worked_by_hand(mode: Mode) -> Premultiplied<u8> {
-  :normal       => opaque(51, 153, 204)
-  :multiply     => opaque(41, 31, 82)
-  :screen       => opaque(214, 173, 224)
-  :overlay      => opaque(173, 61, 163)
-  :darken       => opaque(51, 51, 102)
-  :lighten      => opaque(204, 153, 204)
-  :colour_dodge => opaque(255, 128, 255)
-  :colour_burn  => opaque(0, 0, 64)
-  :soft_light   => opaque(180, 64, 138)
-  :hard_light   => opaque(82, 92, 194)
-  :difference   => opaque(153, 102, 102)
-  :exclusion    => opaque(173, 143, 143)
+  :normal       => premultiplied<u8>(51, 153, 204)
+  :multiply     => premultiplied<u8>(41, 31, 82)
+  :screen       => premultiplied<u8>(214, 173, 224)
+  :overlay      => premultiplied<u8>(173, 61, 163)
+  :darken       => premultiplied<u8>(51, 51, 102)
+  :lighten      => premultiplied<u8>(204, 153, 204)
+  :colour_dodge => premultiplied<u8>(255, 128, 255)
+  :colour_burn  => premultiplied<u8>(0, 0, 64)
+  :soft_light   => premultiplied<u8>(180, 64, 138)
+  :hard_light   => premultiplied<u8>(82, 92, 194)
+  :difference   => premultiplied<u8>(153, 102, 102)
+  :exclusion    => premultiplied<u8>(173, 143, 143)
 }
 
 test "each mode gives the colour that was worked out by hand" {
   mode = each(Mode.all)
-  expect opaque(51, 153, 204).blend(opaque(204, 51, 102), mode) == worked_by_hand(mode)
+  expect premultiplied<u8>(51, 153, 204).blend(premultiplied<u8>(204, 51, 102), mode)
+    == worked_by_hand(mode)
 }
 
 test "a tint that's blended atop keeps the backdrop's alpha" {
   tissue = Premultiplied<u8> { red: 100, green: 100, blue: 100, alpha: 128 }
-  tinted = opaque(255, 51, 0).blend(tissue, :multiply, :source_atop)
+  tinted = premultiplied<u8>(255, 51, 0).blend(tissue, :multiply, :source_atop)
   expect tinted == Premultiplied<u8> { red: 100, green: 20, blue: 0, alpha: 128 }
 }
 
 test "multiplying white atop a translucent colour doesn't lighten it" {
   shadow = Premultiplied<u8> { red: 0, green: 10, blue: 20, alpha: 128 }
-  expect opaque(255, 255, 255).blend(shadow, :multiply, :source_atop) == shadow
+  expect premultiplied<u8>(255, 255, 255).blend(shadow, :multiply, :source_atop) == shadow
 }
 
 test "a blend mode needn't be associative" {
-  (top, middle, bottom) = (opaque(200, 0, 0), opaque(150, 0, 0), opaque(100, 0, 0))
+  (top, middle, bottom) =
+    (premultiplied<u8>(200, 0, 0), premultiplied<u8>(150, 0, 0), premultiplied<u8>(100, 0, 0))
   expect top.blend(middle, :difference).blend(bottom, :difference).red == 50
   expect top.blend(middle.blend(bottom, :difference), :difference).red == 150
 }

@@ -1,38 +1,21 @@
 // Floats whose zero isn't 0.
 import composite { Channel, Layer, Mode, Premultiplied, flatten }
 import random { Rng }
-import ./converting { premultiplied }
 import ./exact
-import ./helpers/channels { at_fraction }
+import ./helpers/channels { Drawn, at_fraction }
+import ./helpers/colours { grey, premultiplied, stacked }
 import ./helpers/drawing { any_colour, any_layers }
 import ./helpers/offsets {
-  Cryostat, Divided, Double, Lung, Offset, Polar, Pressure, Range, Signed, Thermal, Tissue,
+  Cryostat, Divided, Double, Lung, Polar, Pressure, Signed, Thermal, Tissue,
 }
 import ./stack_model
-import ./stack_rules
-
-fn rgba<R: Range>(red: F64, green: F64, blue: F64, alpha: F64) -> Premultiplied<Offset<R>> {
-  Premultiplied {
-    red: Offset<R> { value: red },
-    green: Offset<R> { value: green },
-    blue: Offset<R> { value: blue },
-    alpha: Offset<R> { value: alpha },
-  }
-}
-
-fn grey<R: Range>(value: F64) -> Premultiplied<Offset<R>> { rgba<R>(value, value, value, R.ends.1) }
-
-// Lays opaque greys on another, each in its mode.
-fn stacked<R: Range>(backdrop: F64, greys: [(F64, Mode)]) -> Premultiplied<Offset<R>> {
-  layers = greys.map(((value, mode)) => Layer(:premultiplied(grey<R>(value)), mode: mode))
-  flatten(layers, grey<R>(backdrop))
-}
 
 test "a float from -1 to 1 blends and converts" {
   expect grey<Signed>(-0.5).blend(grey<Signed>(0.0), :multiply) == grey<Signed>(-0.75)
   expect grey<Signed>(-0.5).blend(grey<Signed>(0.0), :screen) == grey<Signed>(0.25)
-  expect rgba<Signed>(-1.0, -1.0, -1.0, 0.0).over(grey<Signed>(0.5)) == grey<Signed>(-0.25)
-  expect rgba<Signed>(-1.0, -0.5, 0.5, 1.0).converted<u8>() == premultiplied<u8>(0, 64, 191, 255)
+  expect premultiplied<Signed>(-1.0, -1.0, -1.0, 0.0).over(grey<Signed>(0.5)) == grey<Signed>(-0.25)
+  expect premultiplied<Signed>(-1.0, -0.5, 0.5, 1.0).converted<u8>()
+    == premultiplied<u8>(0, 64, 191, 255)
 }
 
 test "a stack of floats from -1 to 1 that only just clips stays white or black" {
@@ -41,8 +24,12 @@ test "a stack of floats from -1 to 1 that only just clips stays white or black" 
 }
 
 test "a scan is tinted and screened in its own units" {
-  (tint, scan) = (rgba<Tissue>(40.0, -60.0, -160.0, 40.0), rgba<Tissue>(40.0, 40.0, 40.0, 140.0))
-  expect tint.blend(scan, :multiply, :source_atop) == rgba<Tissue>(40.0, -10.0, -60.0, 140.0)
+  (tint, scan) = (
+    premultiplied<Tissue>(40.0, -60.0, -160.0, 40.0),
+    premultiplied<Tissue>(40.0, 40.0, 40.0, 140.0),
+  )
+  expect tint.blend(scan, :multiply, :source_atop)
+    == premultiplied<Tissue>(40.0, -10.0, -60.0, 140.0)
   expect grey<Lung>(-600.0).blend(grey<Lung>(-600.0), :screen) == grey<Lung>(-225.0)
 }
 
@@ -54,12 +41,12 @@ test "a float whose zero is above 0 multiplies" {
 }
 
 test "a colour that's all but white is made straight or converted, and stays in range" {
-  veil = rgba<Cryostat>(-70.766_870_075_189_71, -271.1, -271.1, -70.766_870_075_189_7)
-  expect veil.straight().red.value == 24.3
+  veil = premultiplied<Cryostat>(-70.766_870_075_189_71, -271.1, -271.1, -70.766_870_075_189_7)
+  expect veil.straight().red == 24.3
 
-  bright = premultiplied(F64.nextafter(1.0, 0.0), 0.0, 0.0, 1.0)
-  expect bright.converted<Offset<Polar>>().red.value == 15.4
-  expect bright.straight().converted<Offset<Polar>>().red.value == 15.4
+  bright = premultiplied<F64>(F64.nextafter(1.0, 0.0), 0.0, 0.0, 1.0)
+  expect bright.converted<Polar>().red == 15.4
+  expect bright.straight().converted<Polar>().red == 15.4
 }
 
 test "a float from -1 to 1 that's nearly white or black isn't spared" {
@@ -70,8 +57,8 @@ test "a float from -1 to 1 that's nearly white or black isn't spared" {
 }
 
 // An answer may be off by half a step of an F32.
-fn expect_exact<R: Range>(layers: [Layer<Offset<R>>], backdrop: Premultiplied<Offset<R>>) {
-  allowed = max(R.ends.0.abs(), R.ends.1.abs()) * 6e-8 / (R.ends.1 - R.ends.0)
+fn expect_exact<C: Drawn>(layers: [Layer<C>], backdrop: Premultiplied<C>) {
+  allowed = max(C.ends.0.abs(), C.ends.1.abs()) * 6e-8 / (C.ends.1 - C.ends.0)
   wanted = stack_model.flattened(layers, backdrop)
   for i, actual in exact.layers(flatten(layers, backdrop)) {
     expect actual.value.minus(wanted[i].value).abs().float() <= allowed
@@ -80,12 +67,12 @@ fn expect_exact<R: Range>(layers: [Layer<Offset<R>>], backdrop: Premultiplied<Of
 }
 
 // Squeezes a grey to far less than a step from black or white, and then lays every mode on it.
-fn expect_squeezed_grey_is_kept<R: Range>(edit rng: Rng) {
+fn expect_squeezed_grey_is_kept<C: Drawn + Number>(edit rng: Rng) {
   slight = (1.0 + rng.float()).ldexp(-10 - rng.below(12))
   for (near, squeeze, count) in [(slight, Mode.multiply, 4), (1.0 - slight, Mode.screen, 2)] {
-    start = grey<R>(at_fraction<Offset<R>>(near).value)
+    start = grey<C>(F64(at_fraction<C>(near)))
     squeezed = List.filled(1 + rng.below(count), Layer(:premultiplied(start), mode: squeeze))
-    light = grey<R>(at_fraction<Offset<R>>([0.0, 1.0, slight, 1.0 - slight][rng.below(4)]).value)
+    light = grey<C>(F64(at_fraction<C>([0.0, 1.0, slight, 1.0 - slight][rng.below(4)])))
     for mode in Mode.all {
       expect_exact(squeezed + [Layer(:premultiplied(light), mode: mode)], start)
     }
@@ -104,12 +91,11 @@ test "a stack keeps what's far too faint for such a float to hold" (seed: u64) {
   }
 }
 
-fn expect_any_stack<R: Range>(edit rng: Rng) {
-  expect_exact(any_layers<Offset<R>>(edit rng, 1), any_colour<Offset<R>>(edit rng))
-  stack_rules.expect_rules<Offset<R>>(edit rng)
+fn expect_any_stack<C: Drawn>(edit rng: Rng) {
+  expect_exact(any_layers<C>(edit rng, 1), any_colour<C>(edit rng))
 }
 
-test "any stack of such floats follows the standard, and keeps the rules" (seed: u64) {
+test "any stack of such floats follows the standard" (seed: u64) {
   var rng = random.new(seed)
   expect_any_stack<Signed>(edit rng)
   expect_any_stack<Divided<Lung>>(edit rng)
@@ -118,23 +104,24 @@ test "any stack of such floats follows the standard, and keeps the rules" (seed:
 
 // Each stack cancels to exactly white or black, and then has the layer that would show any error.
 // `part` is how far the first grey is above zero.
-fn expect_cancels<R: Range>(part: F64) {
-  (zero, full) = R.ends
-  (base, rest, black, white) = (zero + part, full - part, grey<R>(zero), grey<R>(full))
-  expect stacked<R>(base, [(rest, :colour_dodge), (zero, :colour_burn)]) == white
-  expect stacked<R>(base, [(rest, :colour_burn), (full, :colour_dodge)]) == black
+fn expect_cancels<C: Drawn>(part: F64) {
+  (zero, full) = C.ends
+  (base, rest, black, white) = (zero + part, full - part, grey<C>(zero), grey<C>(full))
+  expect stacked<C>(base, [(rest, :colour_dodge), (zero, :colour_burn)]) == white
+  expect stacked<C>(base, [(rest, :colour_burn), (full, :colour_dodge)]) == black
 
   halved: List<(F64, Mode)> = [
     ((zero + full) / 2.0, :screen),
     (full - (full - base) / 2.0, :difference),
   ]
-  expect stacked<R>(base, halved + [(full, :colour_dodge)]) == black
+  expect stacked<C>(base, halved + [(full, :colour_dodge)]) == black
 
   burn = Layer(:premultiplied(black), mode: :colour_burn)
-  expect flatten([Layer(:premultiplied(grey<R>(rest)), operator: :plus), burn], grey<R>(base))
+  expect flatten([Layer(:premultiplied(grey<C>(rest)), operator: :plus), burn], grey<C>(base))
     == white
 
-  (veil, other) = (rgba<R>(base, base, base, base), rgba<R>(rest, rest, rest, rest))
+  (veil, other) =
+    (premultiplied<C>(base, base, base, base), premultiplied<C>(rest, rest, rest, rest))
   expect flatten([Layer(:premultiplied(other), operator: :plus), burn, burn], veil) == white
 }
 

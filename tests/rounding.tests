@@ -4,13 +4,10 @@ import random { Rng }
 import ./exact { layers }
 import ./fraction { Fraction, ratio }
 import ./helpers/channels { Drawn, Steps, Tenths, TenthsDown }
+import ./helpers/colours { grey }
 
-fn grey<C: Channel>(level: C, alpha: C) -> Premultiplied<C> {
-  Premultiplied { red: level, green: level, blue: level, alpha }
-}
-
-fn grey_steps<C: Channel of Int>(level: Int, alpha: Int) -> Premultiplied<C> {
-  grey(C.nearest(level, 1), C.nearest(alpha, 1))
+fn grey_steps<C: Drawn>(level: Int, alpha: Int) -> Premultiplied<C> {
+  grey<C>(F64(level), F64(alpha))
 }
 
 // By how many steps the result's red is above the standard's.
@@ -44,7 +41,7 @@ fn all_greys<C: Drawn>() -> List<Premultiplied<C>> {
   full = C.steps else panic("it's an integer")
   var greys = List<Premultiplied<C>>()
   for alpha in 0..=full {
-    for level in 0..=alpha { greys.push(grey(C.at(F64(level)), C.at(F64(alpha)))) }
+    for level in 0..=alpha { greys.push(grey_steps<C>(level, alpha)) }
   }
 
   greys
@@ -69,12 +66,12 @@ test "every pair of colours is rounded as promised, in a channel with few steps"
   expect_all_rounded<Steps<10>>(mode)
 }
 
-fn any_grey<C: Channel of Int>(edit rng: Rng) -> Premultiplied<C> {
+fn any_grey<C: Drawn of Int>(edit rng: Rng) -> Premultiplied<C> {
   alpha = rng.below(C.full.widen() + 1)
   grey_steps<C>(rng.below(alpha + 1), alpha)
 }
 
-fn expect_any_rounded<C: Channel of Int>(edit rng: Rng) {
+fn expect_any_rounded<C: Drawn of Int>(edit rng: Rng) {
   (source, backdrop) = (any_grey<C>(edit rng), any_grey<C>(edit rng))
   for mode in Mode.all {
     expect_rounded(source, backdrop, mode)
@@ -100,7 +97,7 @@ test "a channel of 21 to 24 bits is rounded as promised" (seed: u64) {
 }
 
 // The products are largest at the ends of the range, and where a formula changes.
-fn expect_edges_rounded<C: Channel of Int>(mode: Mode) {
+fn expect_edges_rounded<C: Drawn of Int>(mode: Mode) {
   full = C.full.widen()
   var greys = List<Premultiplied<C>>()
   for alpha in [1, full - 1, full] {
@@ -150,8 +147,8 @@ test "with other arithmetic or another rule for halves, dodge and burn add 1 / f
   expect_all_within(all_greys<TenthsDown>(), mode, allowed)
 }
 
-fn grey_24(level: Int, alpha: Int = 16_777_215) -> Premultiplied<Steps<16_777_215>> {
-  grey_steps<Steps<16_777_215>>(level, alpha)
+fn grey_24(level: F64, alpha: F64? = none) -> Premultiplied<Steps<16_777_215>> {
+  grey<Steps<16_777_215>>(level, alpha)
 }
 
 test "a 24-bit channel that uses Int dodges and burns" {

@@ -8,6 +8,7 @@ import ./helpers/channels { Deep, Drawn, Faint, Normalised, Steps, UpTo, Vast, V
 import ./helpers/drawing {
   any_channel, any_clipped, any_colour, any_layer, any_layers, any_mode, any_straight, any_strength,
 }
+import ./helpers/offsets { Cryostat, Divided, Lung, Signed }
 
 type Unwanted = hidden | clipped
 
@@ -116,7 +117,7 @@ fn expect_white_and_black_stay<C: Drawn>(edit rng: Rng) {
   expect colour.red == colour.alpha and colour.green == C.zero
 }
 
-pub fn expect_rules<C: Drawn>(edit rng: Rng) {
+fn expect_rules<C: Drawn>(edit rng: Rng) {
   expect_hidden_layers_do_nothing<C>(edit rng)
   expect_transparent_layers_do_nothing<C>(edit rng)
   expect_clipping_keeps_alpha<C>(edit rng)
@@ -145,4 +146,11 @@ test "a stack of floats of any size keeps the rules" (seed: u64) {
   var rng = random.new(seed)
   expect_rules<Faint>(edit rng)
   expect_rules<Vast>(edit rng)
+}
+
+test "a stack of floats whose zero isn't 0 keeps the rules" (seed: u64) {
+  var rng = random.new(seed)
+  expect_rules<Signed>(edit rng)
+  expect_rules<Divided<Lung>>(edit rng)
+  expect_rules<Cryostat>(edit rng)
 }
