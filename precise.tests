@@ -1,5 +1,5 @@
 import random { Rng }
-import ./tests/fraction { Fraction }
+import ./tests/models/fraction { Fraction }
 
 fn Precise.exact(self) -> Fraction { Fraction(@high).plus(Fraction(@low)) }
 

@@ -1,14 +1,14 @@
 // Converting between each pair of many channel types, judged by exact fractions.
 import composite { Channel, Premultiplied, Straight }
 import random { Rng }
-import ./exact { level }
-import ./fraction { Fraction, ratio }
 import ./helpers/channels {
   Deep, Downward, Drawn, Faint, Normalised, SixtyBit, Steps, StepsInF64, Unit, UpTo, Vast, Video,
   at_fraction,
 }
 import ./helpers/colours { premultiplied, straight }
 import ./helpers/drawing { any_colour, any_straight }
+import ./models/exact { level }
+import ./models/fraction { Fraction, ratio }
 
 fn expect_nearest<From: Channel, To: Drawn>(before: From, after: To) {
   if before == From.zero { expect after == To.zero }

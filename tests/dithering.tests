@@ -3,11 +3,11 @@ import composite { Channel, Premultiplied, Straight }
 import random { Rng }
 import sim
 import tasks
-import ./exact { level }
-import ./fraction { Fraction, ratio }
 import ./helpers/channels { Deep, Drawn, Faint, Normalised, Steps, Unit, UpTo, Vast, Video }
 import ./helpers/colours { premultiplied, straight }
 import ./helpers/drawing { any_channel, any_colour, any_straight }
+import ./models/exact { level }
+import ./models/fraction { Fraction, ratio }
 
 test "a threshold of a half gives the nearest bytes" {
   colour = premultiplied<u16>(25_828, 25_829, 128, 51_400)

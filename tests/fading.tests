@@ -2,7 +2,7 @@ import composite { Channel, Premultiplied }
 import sim
 import tasks
 import ./helpers/samples { Sample, pixel }
-import ./model
+import ./models/model
 
 // The opacity is the mask's alpha.
 fn error<C: Channel>(colour: Premultiplied<C>, mask: Premultiplied<C>) -> F64 {

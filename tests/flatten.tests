@@ -1,13 +1,13 @@
 // Any stack, judged by exact fractions.
 import composite { Layer, Mode, Premultiplied, Straight, flatten, flatten_straight }
 import random { Rng }
-import ./exact { level }
-import ./fraction { Fraction, ratio }
 import ./helpers/channels { Deep, Drawn, Steps, StepsInF64, UpTo, Video }
 import ./helpers/drawing { any_channel, any_colour, any_layers, any_straight }
 import ./helpers/samples { pixel }
-import ./model
-import ./stack_model
+import ./models/exact { level }
+import ./models/fraction { Fraction, ratio }
+import ./models/model
+import ./models/stack_model
 
 // `precision` is the part of itself that a float may be off by.
 fn expect_rounded_once<C: Drawn>(actual: C, wanted: Fraction, precision: F64) {

@@ -2,9 +2,9 @@
 // bright one.
 import composite { Channel, Mode, Operator, Premultiplied, Straight }
 import random { Rng }
-import ./exact { Layer, layers, level }
-import ./fraction { Fraction }
 import ./helpers/channels { Drawn, Hundredths, UpTo, at_fraction }
+import ./models/exact { Layer, layers, level }
+import ./models/fraction { Fraction }
 
 // A float's result may be off by `precision` of itself, and by `underflow` more.
 trait Accurate: Drawn {

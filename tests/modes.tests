@@ -1,7 +1,7 @@
 import composite { Channel, Mode, Operator, Premultiplied }
 import ./helpers/colours { premultiplied }
 import ./helpers/samples { Sample, pixel }
-import ./model
+import ./models/model
 
 // The source is 0.2, 0.6 and 0.8, and the backdrop is 0.8, 0.2 and 0.4.
 table worked_by_hand(mode: Mode) -> Premultiplied<u8> {

@@ -1,14 +1,14 @@
 // Floats whose zero isn't 0.
 import composite { Channel, Layer, Mode, Premultiplied, flatten }
 import random { Rng }
-import ./exact
 import ./helpers/channels { Drawn, at_fraction }
 import ./helpers/colours { grey, premultiplied, stacked }
 import ./helpers/drawing { any_colour, any_layers }
 import ./helpers/offsets {
   Cryostat, Divided, Double, Lung, Polar, Pressure, Signed, Thermal, Tissue,
 }
-import ./stack_model
+import ./models/exact
+import ./models/stack_model
 
 test "a float from -1 to 1 blends and converts" {
   expect grey<Signed>(-0.5).blend(grey<Signed>(0.0), :multiply) == grey<Signed>(-0.75)

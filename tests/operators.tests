@@ -1,6 +1,6 @@
 import composite { Channel, Mode, Operator, Premultiplied }
 import ./helpers/samples { Sample, pixel }
-import ./model
+import ./models/model
 
 test "half-transparent red over blue is purple" {
   red = Premultiplied<u8> { red: 128, green: 0, blue: 0, alpha: 128 }

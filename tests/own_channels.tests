@@ -4,7 +4,7 @@ import sim
 import tasks
 import ./helpers/channels { Deep, Drawn, Faulty, Steps, StepsInF64, UpTo, Video }
 import ./helpers/samples { Sample, at_word, pixel }
-import ./model
+import ./models/model
 
 fn expect_standard<C: Drawn>(source: Sample, backdrop: Sample) {
   (top, bottom) = (source.colour<C>(), backdrop.colour<C>())

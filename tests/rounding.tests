@@ -1,10 +1,10 @@
 // How integer channels with any number of steps round, judged by exact fractions.
 import composite { Arithmetic, Channel, Mode, Operator, Premultiplied, rounded_quotient }
 import random { Rng }
-import ./exact { layers }
-import ./fraction { Fraction, ratio }
 import ./helpers/channels { Drawn, Steps, Tenths, TenthsDown }
 import ./helpers/colours { grey }
+import ./models/exact { layers }
+import ./models/fraction { Fraction, ratio }
 
 fn grey_steps<C: Drawn>(level: Int, alpha: Int) -> Premultiplied<C> {
   grey<C>(F64(level), F64(alpha))

@@ -1,9 +1,9 @@
 // Flattens as many layers as a painting has, in groups.
 import composite { Channel, Premultiplied, Straight }
 import random { Rng }
-import ./exact { Layer }
-import ./fraction { Fraction, ratio }
 import ./helpers/channels { Drawn, at_fraction }
+import ./models/exact { Layer }
+import ./models/fraction { Fraction, ratio }
 
 // Most layers are faint, since a few strong ones would hide the errors of all those below.
 fn faint_layers<C: Drawn>(edit rng: Rng, opacity: F64) -> List<Premultiplied<C>> {

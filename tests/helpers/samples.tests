@@ -1,6 +1,6 @@
 // Makes colours of any channel type for tests, and reads them as the model's.
 import composite { Channel, Premultiplied, Straight }
-import ../model { Pixel }
+import ../models/model { Pixel }
 import ./channels { Drawn, at_fraction }
 
 // The generator would seldom hit on a valid premultiplied float colour, so tests take one of these.

@@ -1,4 +1,4 @@
-// The formulas of tests/model.tests in exact fractions, for one channel at a time. That model's own
+// The formulas of model.tests in exact fractions, for one channel at a time. That model's own
 // rounding hides an error that's tiny, or that's in a tiny number.
 import composite { Channel, Mode, Operator, Premultiplied }
 import ./fraction { Fraction, ratio }

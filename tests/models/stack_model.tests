@@ -1,8 +1,8 @@
 // Flattens a stack in exact fractions. It reads the package's layers, and calls none of its code.
 import composite { Layer, Mode, Operator, Paint, Premultiplied, Source }
+import ../helpers/channels { Drawn }
 import ./exact { level }
 import ./fraction { Fraction, ratio }
-import ./helpers/channels { Drawn }
 
 // Premultiplied red, green and blue, each with the alpha.
 pub type Picture = List<exact.Layer>
