@@ -18,30 +18,29 @@ pub type Mode =
   | difference
   | exclusion
 
-// One premultiplied channel of a colour that isn't transparent, with that colour's alpha. They're
-// widened as they're read, since a `where` on widened floats would be tested for every pixel.
-internal type Tone<C: Channel> { channel: C, colour_alpha: C }
-  where C.zero <= channel <= colour_alpha <= C.full and colour_alpha != C.zero
+// One premultiplied channel of a colour that isn't transparent, with that colour's alpha. The
+// formulas read each by a method that widens it, since a `where` on widened floats would be tested
+// for every pixel.
+internal type Tone<C: Channel> { value: C, alpha: C }
+  where C.zero <= value <= alpha <= C.full and alpha != C.zero
 
-internal inline fn Tone.new(value: C, alpha: C) -> Tone<C> {
-  Tone { channel: value, colour_alpha: alpha }
-}
+internal inline fn Tone.new(value: C, alpha: C) -> Tone<C> { Tone { value, alpha } }
 
 inline fn Tone.value(self) -> C.Wide {
-  claim identical(result, @channel.widen())
+  claim identical(result, @value.widen())
   claim 0 <= result <= C.full.widen() and result <= @alpha()
 
-  @channel.widen()
+  @value.widen()
 }
 
 inline fn Tone.alpha(self) -> C.Wide {
-  claim identical(result, @colour_alpha.widen())
+  claim identical(result, @alpha.widen())
   claim 0 < result <= C.full.widen()
 
-  @colour_alpha.widen()
+  @alpha.widen()
 }
 
-// How far the channel is from the brightest that its alpha allows.
+// How far the value is from the brightest that its alpha allows.
 inline fn Tone.headroom(self) -> C.Wide { @alpha() - @value() }
 
 // Returns the blended channel times both alphas.

@@ -5,7 +5,7 @@ import ./composite {
   flatten, flatten_straight, nearest_to_float, rescaled, rounded_quotient,
 }
 
-part laws/alphas, laws/converting, laws/floats, laws/modes, laws/soft_light, laws/stacks
+part laws/alphas, laws/converting, laws/floats, laws/grouping, laws/modes, laws/soft_light
 
 // Any arguments at all.
 pub data Inputs<C: Channel> {

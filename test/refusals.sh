@@ -1,6 +1,6 @@
 #!/bin/sh
 # Checks that a channel whose `widen` or arithmetic would give wrong answers doesn't compile, and
-# that the message says why. tests/mended.tests has the same channels, changed as the message says.
+# that the message says why. tests/counted_steps.tests has them as the message advises.
 set -eu
 
 package=$(pwd)

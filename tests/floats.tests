@@ -3,7 +3,7 @@
 import composite { Channel, Mode, Operator, Premultiplied, Straight }
 import random { Rng }
 import ./helpers/channels { Drawn, Hundredths, UpTo, at_fraction }
-import ./models/exact { Layer, layers, level }
+import ./models/exact { Tone, level, tones }
 import ./models/fraction { Fraction }
 
 // A float's result may be off by `precision` of itself, and by `underflow` more.
@@ -64,7 +64,7 @@ fn expect_near<C: Accurate>(actual: Fraction, wanted: Fraction, further: F64 = 0
   expect actual.minus(wanted).abs().float() <= allowed
 }
 
-fn expect_layer<C: Accurate>(actual: Layer, wanted: Layer) {
+fn expect_tone<C: Accurate>(actual: Tone, wanted: Tone) {
   expect_near<C>(actual.value, wanted.value)
   expect_near<C>(actual.alpha, wanted.alpha)
 }
@@ -76,7 +76,7 @@ fn expect_straightening<C: Accurate>(colour: Premultiplied<C>) {
   paint = colour.straight()
   expect paint.alpha == colour.alpha
   for i, channel in [paint.red, paint.green, paint.blue] {
-    expect_near<C>(level(channel), layers(colour)[i].straight(), underflow)
+    expect_near<C>(level(channel), tones(colour)[i].straight(), underflow)
   }
 }
 
@@ -85,7 +85,7 @@ fn expect_conversions<C: Accurate>(edit rng: Rng) {
   colour = paint.premultiplied()
   expect colour.alpha == paint.alpha
   for i, channel in [paint.red, paint.green, paint.blue] {
-    expect_near<C>(layers(colour)[i].value, level(channel).times(level(paint.alpha)))
+    expect_near<C>(tones(colour)[i].value, level(channel).times(level(paint.alpha)))
   }
 
   expect_straightening(colour)
@@ -109,10 +109,10 @@ test "floats of any size convert both ways" (seed: u64) {
 
 fn expect_fading<C: Accurate>(edit rng: Rng) {
   (colour, opacity) = (colour_of_any_size<C>(edit rng), channel_of_any_size<C>(edit rng))
-  faded = layers(colour.faded(opacity))
-  for i, layer in layers(colour) {
-    expect_near<C>(faded[i].value, layer.value.times(level(opacity)))
-    expect_near<C>(faded[i].alpha, layer.alpha.times(level(opacity)))
+  faded = tones(colour.faded(opacity))
+  for i, tone in tones(colour) {
+    expect_near<C>(faded[i].value, tone.value.times(level(opacity)))
+    expect_near<C>(faded[i].alpha, tone.alpha.times(level(opacity)))
   }
 }
 
@@ -124,10 +124,10 @@ test "floats of any size fade" (seed: u64) {
 
 fn expect_operators<C: Accurate>(edit rng: Rng) {
   (source, backdrop) = (colour_of_any_size<C>(edit rng), colour_of_any_size<C>(edit rng))
-  (tops, bottoms) = (layers(source), layers(backdrop))
+  (tops, bottoms) = (tones(source), tones(backdrop))
   for operator in Operator.all {
-    for i, layer in layers(source.composite(backdrop, operator)) {
-      expect_layer<C>(layer, exact.composited(tops[i], bottoms[i], operator))
+    for i, tone in tones(source.composite(backdrop, operator)) {
+      expect_tone<C>(tone, exact.composited(tops[i], bottoms[i], operator))
     }
   }
 }
@@ -147,11 +147,11 @@ fn expect_mode<C: Accurate>(
   // These two subtract, so a channel can be far smaller than the terms that were rounded.
   overlap = level(source.alpha).times(level(backdrop.alpha)).float()
   cancellation = if mode is :colour_burn | :difference { overlap * F64.precision } else { 0.0 }
-  (tops, bottoms) = (layers(source), layers(backdrop))
-  for i, layer in layers(source.blend(backdrop, mode, operator)) {
+  (tops, bottoms) = (tones(source), tones(backdrop))
+  for i, tone in tones(source.blend(backdrop, mode, operator)) {
     wanted = exact.blended(tops[i], bottoms[i], mode, operator)
-    expect_near<C>(layer.value, wanted.value, cancellation)
-    expect_near<C>(layer.alpha, wanted.alpha)
+    expect_near<C>(tone.value, wanted.value, cancellation)
+    expect_near<C>(tone.alpha, wanted.alpha)
   }
 }
 
@@ -207,16 +207,16 @@ fn any_contrast<C: Drawn>(edit rng: Rng) -> Premultiplied<C> {
 
 fn expect_ends_are_exact<C: Accurate>(edit rng: Rng, mode: Mode, operator: Operator) {
   (source, backdrop) = (any_contrast<C>(edit rng), any_contrast<C>(edit rng))
-  (tops, bottoms) = (layers(source), layers(backdrop))
-  for i, layer in layers(source.blend(backdrop, mode, operator)) {
+  (tops, bottoms) = (tones(source), tones(backdrop))
+  for i, tone in tones(source.blend(backdrop, mode, operator)) {
     wanted = exact.blended(tops[i], bottoms[i], mode, operator)
     if wanted.alpha.float() < C.underflow { continue }
-    if wanted.value.is_zero() { expect layer.value.is_zero() }
+    if wanted.value.is_zero() { expect tone.value.is_zero() }
 
     // A sum that only just saturates is as near to white as any other result is to its answer.
     is_saturated = operator is :plus and wanted.value.complement().is_zero()
     if wanted.alpha.is_at_most(wanted.value) and not is_saturated {
-      expect layer.alpha.is_at_most(layer.value)
+      expect tone.alpha.is_at_most(tone.value)
     }
   }
 }

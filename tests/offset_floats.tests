@@ -60,7 +60,7 @@ test "a float from -1 to 1 that's nearly white or black isn't spared" {
 fn expect_exact<C: Drawn>(layers: [Layer<C>], backdrop: Premultiplied<C>) {
   allowed = max(C.ends.0.abs(), C.ends.1.abs()) * 6e-8 / (C.ends.1 - C.ends.0)
   wanted = stack_model.flattened(layers, backdrop)
-  for i, actual in exact.layers(flatten(layers, backdrop)) {
+  for i, actual in exact.tones(flatten(layers, backdrop)) {
     expect actual.value.minus(wanted[i].value).abs().float() <= allowed
     expect actual.alpha.minus(wanted[i].alpha).abs().float() <= allowed
   }

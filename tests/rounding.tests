@@ -3,7 +3,7 @@ import composite { Arithmetic, Channel, Mode, Operator, Premultiplied, rounded_q
 import random { Rng }
 import ./helpers/channels { Drawn, Steps, Tenths, TenthsDown }
 import ./helpers/colours { grey }
-import ./models/exact { layers }
+import ./models/exact { tones }
 import ./models/fraction { Fraction, ratio }
 
 fn grey_steps<C: Drawn>(level: Int, alpha: Int) -> Premultiplied<C> {
@@ -17,7 +17,7 @@ fn error<C: Channel>(
   mode: Mode,
   operator: Operator,
 ) -> Fraction {
-  wanted = exact.blended(layers(source)[0], layers(backdrop)[0], mode, operator)
+  wanted = exact.blended(tones(source)[0], tones(backdrop)[0], mode, operator)
   actual = exact.level(source.blend(backdrop, mode, operator).red)
   actual.minus(wanted.value).times(Fraction(F64(C.full.widen())))
 }

@@ -5,7 +5,7 @@ import ./fraction { Fraction, ratio }
 import ./model
 
 // A premultiplied channel and its alpha, from 0 to 1.
-pub data Layer { value: Fraction, alpha: Fraction }
+pub data Tone { value: Fraction, alpha: Fraction }
 
 // This is exact for a channel of up to 53 bits.
 pub fn level<C: Channel>(channel: C) -> Fraction {
@@ -13,19 +13,19 @@ pub fn level<C: Channel>(channel: C) -> Fraction {
 }
 
 // The colour's red, green and blue.
-pub fn layers<C: Channel>(colour: Premultiplied<C>) -> List<Layer> {
+pub fn tones<C: Channel>(colour: Premultiplied<C>) -> List<Tone> {
   [colour.red, colour.green, colour.blue].map(value => {
-    Layer { value: level(value), alpha: level(colour.alpha) }
+    Tone { value: level(value), alpha: level(colour.alpha) }
   })
 }
 
-pub fn Layer.straight(self) -> Fraction {
+pub fn Tone.straight(self) -> Fraction {
   if @alpha.is_zero() { ratio(0) } else { @value.divided_by(@alpha) }
 }
 
 // Adds up the parts of the pixel that the operator keeps. `blend` is the straight colour that the
 // source has where the two overlap.
-pub fn kept(source: Layer, backdrop: Layer, blend: Fraction, operator: Operator) -> Fraction {
+pub fn kept(source: Tone, backdrop: Tone, blend: Fraction, operator: Operator) -> Fraction {
   (source_alone, _) = model.fractions(operator, 1.0, 0.0)
   (_, backdrop_alone) = model.fractions(operator, 0.0, 1.0)
   (source_in_overlap, backdrop_in_overlap) = model.fractions(operator, 1.0, 1.0)
@@ -46,7 +46,7 @@ pub fn kept(source: Layer, backdrop: Layer, blend: Fraction, operator: Operator)
   total.at_most(ratio(1))
 }
 
-fn Layer.white(self) -> Layer { Layer { value: @alpha, alpha: @alpha } }
+fn Tone.white(self) -> Tone { Tone { value: @alpha, alpha: @alpha } }
 
 // The standard's B(Cb, Cs), of straight channels.
 pub fn mixed(mode: Mode, cb: Fraction, cs: Fraction) -> Fraction {
@@ -82,13 +82,13 @@ pub fn mixed(mode: Mode, cb: Fraction, cs: Fraction) -> Fraction {
   }
 }
 
-pub fn blended(source: Layer, backdrop: Layer, mode: Mode, operator: Operator) -> Layer {
-  Layer {
+pub fn blended(source: Tone, backdrop: Tone, mode: Mode, operator: Operator) -> Tone {
+  Tone {
     value: kept(source, backdrop, mixed(mode, backdrop.straight(), source.straight()), operator),
     alpha: kept(source.white(), backdrop.white(), ratio(1), operator),
   }
 }
 
-pub fn composited(source: Layer, backdrop: Layer, operator: Operator) -> Layer {
+pub fn composited(source: Tone, backdrop: Tone, operator: Operator) -> Tone {
   blended(source, backdrop, :normal, operator)
 }

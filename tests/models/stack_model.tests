@@ -5,10 +5,10 @@ import ./exact { level }
 import ./fraction { Fraction, ratio }
 
 // Premultiplied red, green and blue, each with the alpha.
-pub type Picture = List<exact.Layer>
+pub type Picture = List<exact.Tone>
 
 pub fn flattened<C: Drawn>(layers: [Layer<C>], backdrop: Premultiplied<C>) -> Picture {
-  stacked(layers, exact.layers(backdrop))
+  stacked(layers, exact.tones(backdrop))
 }
 
 fn stacked<C: Drawn>(layers: [Layer<C>], beneath: Picture) -> Picture {
@@ -41,11 +41,11 @@ fn with_clipped<C: Drawn>(source: Source<C>) -> Picture {
 
 // An integer's burn and dodge also spare what's within a thousandth of a step of white or black.
 fn blended<C: Drawn>(
-  source: exact.Layer,
-  backdrop: exact.Layer,
+  source: exact.Tone,
+  backdrop: exact.Tone,
   mode: Mode,
   operator: Operator,
-) -> exact.Layer {
+) -> exact.Tone {
   var base = backdrop.straight()
   if C.steps is some(steps) {
     margin = ratio(1, 1_000 * steps)
@@ -53,14 +53,14 @@ fn blended<C: Drawn>(
     if mode is :colour_burn and not margin.is_at_most(base.complement()) { base = ratio(1) }
   }
 
-  exact.Layer {
+  exact.Tone {
     value: exact.kept(source, backdrop, exact.mixed(mode, base, source.straight()), operator),
     alpha: exact.composited(source, backdrop, operator).alpha,
   }
 }
 
 fn moved(without: Picture, laid: Picture, strength: Fraction) -> Picture {
-  List.filled_by(3, i => exact.Layer {
+  List.filled_by(3, i => exact.Tone {
     value: between(without[i].value, laid[i].value, strength),
     alpha: between(without[i].alpha, laid[i].alpha, strength),
   })
@@ -73,10 +73,10 @@ fn between(start: Fraction, end: Fraction, part: Fraction) -> Fraction {
 fn painted<C: Drawn>(paint: Paint<C>) -> Picture {
   match paint {
     :straight(colour) => [colour.red, colour.green, colour.blue].map(channel => {
-      exact.Layer { value: level(channel).times(level(colour.alpha)), alpha: level(colour.alpha) }
+      exact.Tone { value: level(channel).times(level(colour.alpha)), alpha: level(colour.alpha) }
     })
-    :premultiplied(colour) => exact.layers(colour)
+    :premultiplied(colour) => exact.tones(colour)
     :isolated(layers) =>
-      stacked(layers, List.filled(3, exact.Layer { value: ratio(0), alpha: ratio(0) }))
+      stacked(layers, List.filled(3, exact.Tone { value: ratio(0), alpha: ratio(0) }))
   }
 }

@@ -1,5 +1,5 @@
-// How far a stack of source-over layers can be from exact, however it's grouped. This is for
-// integer channels.
+// How far layers that are combined by `over` can be from exact, however they're grouped. This is
+// for integer channels.
 
 part of proved
 
@@ -55,19 +55,19 @@ spec fn scale_of<C: Channel of Int>(layers: [Premultiplied<C>]) -> Int {
 }
 
 // The level that source-over would give if it never rounded, times `scale_of(layers)`.
-spec fn exact_stack<C: Channel of Int>(layers: [Premultiplied<C>], component: Component) -> Int {
+spec fn exact_level<C: Channel of Int>(layers: [Premultiplied<C>], component: Component) -> Int {
   if layers.size == 0 { return 0 }
   level(layers[0], component) * scale_of(layers)
-    + exact_stack(layers[1..], component) * (C.full.widen() - level(layers[0], :alpha))
+    + exact_level(layers[1..], component) * (C.full.widen() - level(layers[0], :alpha))
 }
 
 // How far the channel is from exact, times `scale_of(layers)`.
-spec fn stack_error<C: Channel of Int>(
+spec fn level_error<C: Channel of Int>(
   colour: Premultiplied<C>,
   layers: [Premultiplied<C>],
   component: Component,
 ) -> Int {
-  level(colour, component) * scale_of(layers) - exact_stack(layers, component)
+  level(colour, component) * scale_of(layers) - exact_level(layers, component)
 }
 
 // Whether the channel is within n - 1 steps of exact, for n layers. So is its gap below the alpha,
@@ -78,19 +78,19 @@ spec fn is_close_to_exact<C: Channel of Int>(
   component: Component,
 ) -> Bool {
   limit = (layers.size - 1) * scale_of(layers)
-  error = stack_error(colour, layers, component)
-  -limit <= error <= limit and -limit <= error - stack_error(colour, layers, :alpha) <= limit
+  error = level_error(colour, layers, component)
+  -limit <= error <= limit and -limit <= error - level_error(colour, layers, :alpha) <= limit
 }
 
 proof fn exact_alpha_is_in_range<C: Channel of Int>(layers: [Premultiplied<C>]) {
-  claim 0 <= exact_stack(layers, :alpha) <= C.full.widen() * scale_of(layers)
+  claim 0 <= exact_level(layers, :alpha) <= C.full.widen() * scale_of(layers)
 
   if layers.size == 0 { return }
   exact_alpha_is_in_range(layers[1..])
 }
 
 // With no rounding, source-over is associative.
-proof fn exact_stack_splits<C: Channel of Int>(
+proof fn exact_level_splits<C: Channel of Int>(
   upper: [Premultiplied<C>],
   lower: [Premultiplied<C>],
   component: Component,
@@ -98,12 +98,12 @@ proof fn exact_stack_splits<C: Channel of Int>(
   spec full = C.full.widen()
 
   claim scale_of(upper + lower) == scale_of(upper) * scale_of(lower)
-  claim exact_stack(upper + lower, component) * full
-    == exact_stack(upper, component) * scale_of(lower) * full
-      + exact_stack(lower, component) * (full * scale_of(upper) - exact_stack(upper, :alpha))
+  claim exact_level(upper + lower, component) * full
+    == exact_level(upper, component) * scale_of(lower) * full
+      + exact_level(lower, component) * (full * scale_of(upper) - exact_level(upper, :alpha))
 
   if upper.size == 0 { return }
-  exact_stack_splits(upper[1..], lower, component)
+  exact_level_splits(upper[1..], lower, component)
 }
 
 proof fn over_adds_one_step<C: Channel of Int>(
@@ -125,25 +125,25 @@ proof fn over_adds_one_step<C: Channel of Int>(
   over_rounds_to_nearest(top, bottom, component)
   over_rounds_to_nearest(top, bottom, :alpha)  // The alpha's half.
   exact_alpha_is_in_range(upper)
-  exact_stack_splits(upper, lower, component)
-  spec uncovered = full * scale_of(upper) - exact_stack(upper, :alpha)
+  exact_level_splits(upper, lower, component)
+  spec uncovered = full * scale_of(upper) - exact_level(upper, :alpha)
   spec upper_side = Side {
-    error: stack_error(top, upper, component),
+    error: level_error(top, upper, component),
     steps: upper.size - 1,
     scale: scale_of(upper),
   }
 
   spec lower_side = Side {
-    error: stack_error(bottom, lower, component),
+    error: level_error(bottom, lower, component),
     steps: lower.size - 1,
     scale: scale_of(lower),
   }
 
-  spec error = stack_error(top.over(bottom), upper + lower, component)
+  spec error = level_error(top.over(bottom), upper + lower, component)
   parts_add_up(
     error,
     upper_side,
-    stack_error(top, upper, :alpha),
+    level_error(top, upper, :alpha),
     level(bottom, component),
     lower_side,
     uncovered,
@@ -151,11 +151,11 @@ proof fn over_adds_one_step<C: Channel of Int>(
     full,
   )
   parts_add_up(
-    error - stack_error(top.over(bottom), upper + lower, :alpha),
+    error - level_error(top.over(bottom), upper + lower, :alpha),
     upper_side,
-    stack_error(top, upper, :alpha),
+    level_error(top, upper, :alpha),
     full - level(bottom, :alpha) + level(bottom, component),
-    Side { ..lower_side, error: lower_side.error - stack_error(bottom, lower, :alpha) },
+    Side { ..lower_side, error: lower_side.error - level_error(bottom, lower, :alpha) },
     uncovered,
     over_error(top, bottom, component) - over_error(top, bottom, :alpha),
     full,
@@ -172,17 +172,17 @@ proof fn error_has_three_parts<C: Channel of Int>(
 ) {
   spec full = C.full.widen()
 
-  claim stack_error(top.over(bottom), upper + lower, component) * full
+  claim level_error(top.over(bottom), upper + lower, component) * full
     == (
-      stack_error(top, upper, component) * full
-        - stack_error(top, upper, :alpha) * level(bottom, component)
+      level_error(top, upper, component) * full
+        - level_error(top, upper, :alpha) * level(bottom, component)
     ) * scale_of(lower)
-      + stack_error(bottom, lower, component) * (
-        full * scale_of(upper) - exact_stack(upper, :alpha)
+      + level_error(bottom, lower, component) * (
+        full * scale_of(upper) - exact_level(upper, :alpha)
       )
       + over_error(top, bottom, component) * scale_of(upper) * scale_of(lower)
 
-  exact_stack_splits(upper, lower, component)
+  exact_level_splits(upper, lower, component)
 }
 
 // A group's error, times its scale, and how many steps that's allowed to be.

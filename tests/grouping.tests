@@ -1,8 +1,8 @@
-// Flattens as many layers as a painting has, in groups.
+// Combines as many layers as a painting has by `over`, in several groupings.
 import composite { Channel, Premultiplied, Straight }
 import random { Rng }
 import ./helpers/channels { Drawn, at_fraction }
-import ./models/exact { Layer }
+import ./models/exact { Tone }
 import ./models/fraction { Fraction, ratio }
 
 // Most layers are faint, since a few strong ones would hide the errors of all those below.
@@ -20,7 +20,7 @@ fn faint_layers<C: Drawn>(edit rng: Rng, opacity: F64) -> List<Premultiplied<C>>
 type Grouping = bottom_up | top_down | halves | anyhow
 
 // The layers are from the top down.
-fn flattened<C: Channel>(
+fn combined<C: Channel>(
   layers: [Premultiplied<C>],
   grouping: Grouping,
   edit rng: Rng,
@@ -33,32 +33,32 @@ fn flattened<C: Channel>(
     :anyhow => 1 + rng.below(layers.size - 1)
   }
 
-  upper = flattened(layers[..split], grouping, edit rng)
-  upper.over(flattened(layers[split..], grouping, edit rng))
+  upper = combined(layers[..split], grouping, edit rng)
+  upper.over(combined(layers[split..], grouping, edit rng))
 }
 
 // The red, green and blue that the layers would give with no rounding.
-fn unrounded<C: Channel>(layers: [Premultiplied<C>]) -> List<Layer> {
-  var stack = exact.layers(Premultiplied<C>.transparent())
+fn unrounded<C: Channel>(layers: [Premultiplied<C>]) -> List<Tone> {
+  var tones = exact.tones(Premultiplied<C>.transparent())
   for colour in reverse layers {
-    for i, top in exact.layers(colour) {
-      stack[i] = Layer {
-        value: top.value.plus(stack[i].value.times(top.alpha.complement())),
-        alpha: top.alpha.plus(stack[i].alpha.times(top.alpha.complement())),
+    for i, top in exact.tones(colour) {
+      tones[i] = Tone {
+        value: top.value.plus(tones[i].value.times(top.alpha.complement())),
+        alpha: top.alpha.plus(tones[i].alpha.times(top.alpha.complement())),
       }
     }
   }
 
-  stack
+  tones
 }
 
-// `allowed` is the error for each `over`, given the exact alpha of the whole stack.
+// `allowed` is the error for each `over`, given the exact alpha of all the layers.
 fn expect_close<C: Drawn>(edit rng: Rng, opacity: F64, allowed: fn(Fraction) -> Fraction) {
   layers = faint_layers<C>(edit rng, opacity)
   wanted = unrounded(layers)
   limit = allowed(wanted[0].alpha).times(ratio(layers.size - 1))
   for grouping in Grouping.all {
-    for i, actual in exact.layers(flattened(layers, grouping, edit rng)) {
+    for i, actual in exact.tones(combined(layers, grouping, edit rng)) {
       expect actual.value.minus(wanted[i].value).abs().is_at_most(limit)
       expect actual.alpha.minus(wanted[i].alpha).abs().is_at_most(limit)
     }
@@ -84,7 +84,7 @@ test "the difference between two groupings of bytes does grow with the number of
   grey = Premultiplied<u8> { red: 127, green: 127, blue: 127, alpha: 255 }
   layers = List.filled(48, veil) + [grey]
   var rng = random.new(0)
-  expect flattened(layers, :bottom_up, edit rng).red == 127
-  expect flattened(layers, :top_down, edit rng).red == 103
+  expect combined(layers, :bottom_up, edit rng).red == 127
+  expect combined(layers, :top_down, edit rng).red == 103
   expect (unrounded(layers)[0].value.float() * 255.0).round() == 105.0
 }

@@ -1,5 +1,5 @@
-// The channels that test/refusals.sh refuses, changed as the message says: each widens to its count
-// of steps, in Int for up to 2^24 of them, and otherwise in F64.
+// Integer channels that widen to their count of steps, as a refusal's message advises. They're the
+// right way to write those that test/refusals.sh refuses.
 import composite {
   Arithmetic, Channel, Layer, Mode, Premultiplied, Straight, flatten, flatten_straight,
 }
