@@ -92,6 +92,21 @@ test "clipped layers colour their carrier, and are laid down with it" {
   expect flatten([unseen], grey<u8>(100)) == grey<u8>(100)
 }
 
+test "a stack is built once, and its masks and paints are changed for each pixel" {
+  var layers: List<Layer<u8>> = [Layer(paint(255, 64, 0), mode: :multiply)]
+  paper = grey<u8>(200)
+  expect flatten(layers, paper) == premultiplied<u8>(200, 50, 0)
+
+  layers[0].mask = 102
+  expect flatten(layers, paper) == premultiplied<u8>(200, 140, 120)
+
+  if edit layers[0].content is :source(source) { source.paint = paint(0, 0, 255) }
+  expect flatten(layers, paper) == premultiplied<u8>(120, 120, 200)
+
+  layers[0].mask = 0
+  expect flatten(layers, paper) == paper
+}
+
 const film = premultiplied<UpTo<100>>(7.0, 14.0, 28.0, 57.0)
 
 test "a float's backdrop comes back exactly if no layer acts on it" {

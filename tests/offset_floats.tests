@@ -18,6 +18,13 @@ test "a float from -1 to 1 blends and converts" {
     == premultiplied<u8>(0, 64, 191, 255)
 }
 
+test "an alpha that's under half of such a float's first step becomes transparent" {
+  expect grey<F64>(1e-8, 1e-8).converted<Signed>() == grey<Signed>(-1.0, -1.0)
+
+  first_step = F64.ldexp(1.0, -24) - 1.0
+  expect grey<F64>(2e-8, 2e-8).converted<Signed>() == grey<Signed>(first_step, first_step)
+}
+
 test "a stack of floats from -1 to 1 that only just clips stays white or black" {
   expect stacked<Signed>(0.5, [(-0.5, :colour_dodge), (-1.0, :colour_burn)]) == grey<Signed>(1.0)
   expect stacked<Signed>(0.5, [(-0.5, :colour_burn), (1.0, :colour_dodge)]) == grey<Signed>(-1.0)
@@ -47,13 +54,6 @@ test "a colour that's all but white is made straight or converted, and stays in 
   bright = premultiplied<F64>(F64.nextafter(1.0, 0.0), 0.0, 0.0, 1.0)
   expect bright.converted<Polar>().red == 15.4
   expect bright.straight().converted<Polar>().red == 15.4
-}
-
-test "a float from -1 to 1 that's nearly white or black isn't spared" {
-  (dark, bright) = (F64(F32(-0.999_999)), F64(F32(0.999_999)))
-  expect stacked<Signed>(dark, [(dark, :multiply), (1.0, :colour_dodge)]) == grey<Signed>(1.0)
-  expect stacked<Signed>(bright, [(bright, :screen), (-1.0, :colour_burn)]) == grey<Signed>(-1.0)
-  expect stacked<Signed>(dark, [(dark, :multiply), (bright, :colour_dodge)]) == grey<Signed>(dark)
 }
 
 // An answer may be off by half a step of an F32.

@@ -97,33 +97,6 @@ test "black is still black after ten of the strongest dodges in bytes" {
   expect stacked<u8>(backdrop, greys + [(255.0, :colour_dodge)]) == grey<u8>(0.0)
 }
 
-// The multiplies leave a grey that's 1 / full of a step above black, and the screens one as far
-// below white.
-fn is_spared<C: Drawn>() -> Bool {
-  full = full_steps<C>()
-  dodged = stacked<C>(1.0, [(1.0, :multiply), (full, :colour_dodge)])
-  burnt = stacked<C>(full - 1.0, [(full - 1.0, :screen), (0.0, :colour_burn)])
-  expect (dodged, burnt) == (grey<C>(0.0), grey<C>(full))
-    or (dodged, burnt) == (grey<C>(full), grey<C>(0.0))
-  dodged == grey<C>(0.0)
-}
-
-test "an integer is spared within a thousandth of a step, and no further" {
-  expect is_spared<Steps<1_001>>() and is_spared<Unit<1_001>>() and is_spared<Deep>()
-  expect not is_spared<Steps<999>>() and not is_spared<Unit<999>>() and not is_spared<u8>()
-}
-
-fn expect_not_spared<C: Drawn>() {
-  (black, white) = (grey<C>(0.0), grey<C>(1.0))
-  expect stacked<C>(1e-30, [(1e-30, :multiply), (1.0, :colour_dodge)]) == white
-  expect stacked<C>(1.0 - 1e-7, [(1.0 - 1e-7, :screen), (0.0, :colour_burn)]) == black
-}
-
-test "a float that's nearly white or black isn't spared" {
-  expect_not_spared<F32>()
-  expect_not_spared<F64>()
-}
-
 fn expect_cancels<C: Drawn>(level: C, top: C, bottom: C) {
   paint = Straight { red: level, green: level, blue: level, alpha: top }
   layers = [

@@ -189,6 +189,27 @@ pub Downward<n> is Drawn {
   fn at(number: F64) -> Downward<n> { Downward<n> { count: Int(number) } }
 }
 
+// An integer of n bits, which may be too many steps to give as a size. Its full widens to
+// 2^top - 1, so it widens to its count if top is n, and divides by its full if top is 1.
+pub type Bits<n, top> = distinct u64
+
+pub Bits<n, top> is Channel {
+  Wide = F64
+  zero = Bits<n, top>(0)
+  full = Bits<n, top>((1 << n) - 1)
+  fn widen(self) -> F64 { F64(self) / steps_in_unit(n, top) }
+  fn nearest(numerator: F64, denominator: F64) -> Bits<n, top> {
+    Bits<n, top>(u64((numerator / denominator * steps_in_unit(n, top)).round()))
+  }
+}
+
+fn steps_in_unit(bits: Int, top: Int) -> F64 { F64((1 << bits) - 1) / F64((1 << top) - 1) }
+
+pub Bits<n, top> is Drawn {
+  steps = (1 << n) - 1
+  fn at(number: F64) -> Bits<n, top> { Bits<n, top>(u64(number)) }
+}
+
 // An integer that's wider than an F64.
 pub type SixtyBit = distinct Int
 
@@ -332,6 +353,27 @@ pub Normalised is Channel {
 pub Normalised is Drawn {
   ends = (0.0, 255.0)
   fn at(number: F64) -> Normalised { Normalised(number) }
+}
+
+// The float of 11 bits that test/refusals.sh accepts. It's no fainter than 2^-24.
+pub type ElevenBit = distinct F32
+
+pub ElevenBit is Channel {
+  Wide = F64
+  zero = 0.0
+  full = 1.0
+  fn widen(self) -> F64 { F64(self) }
+  fn nearest(numerator: F64, denominator: F64) -> ElevenBit {
+    ElevenBit.at(numerator / denominator)
+  }
+}
+
+pub ElevenBit is Drawn {
+  underflow_depth = 24
+  fn at(number: F64) -> ElevenBit {
+    places = min(11 - number.frexp().1, 24)
+    ElevenBit(F32(number.ldexp(places).round().ldexp(-places)))
+  }
 }
 
 // A float with arithmetic of its own, which is drawn all the way down to underflow.

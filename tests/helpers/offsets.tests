@@ -7,6 +7,7 @@ pub type Signed = Offset<SignedRange>
 pub type Tissue = Offset<TissueRange>
 pub type Lung = Offset<LungRange>
 pub type Thermal = Offset<ThermalRange>
+pub type OneTo<n> = Offset<OneToRange<n>>
 
 // These are F64s. In the last two, rounding can take `nearest` just past full.
 pub type Pressure = Offset<PressureRange>
@@ -57,6 +58,9 @@ pub LungRange is Range { ends = (-1_350.0, 150.0) }
 
 pub type ThermalRange {}
 pub ThermalRange is Range { ends = (20.0, 40.0) }
+
+pub type OneToRange<n> {}
+pub OneToRange<n> is Range { ends = (1.0, F64(n)) }
 
 pub type PressureRange {}
 
