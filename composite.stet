@@ -8,7 +8,9 @@ pub module
 import type_parts { Refused }
 import ./precise { Precise }
 
-part channel, objections, colour, convert, operators, modes, layers, picture, picture_modes
+part channel, supplied, nearest, objections
+part colour, convert, operators, modes
+part layers, picture, picture_modes
 
 // Lays this colour over the backdrop, as ordinary layers are.
 pub fn Premultiplied.over(self, backdrop: Premultiplied<C>) -> Premultiplied<C> {
