@@ -12,16 +12,10 @@ pub trait Channel: Plain + Ordered {
   const zero: Self
   const full: Self
 
-  // Leave this out of your own type. Working it out stops the build if the type is found to break
-  // the rules here, so that it can't work for some colours and modes, and fail for others.
-  const fits_wide: Bool = refuse_if_any(objection_to<Self>())
-
-  // Leave this out too. It's what an integer's step widens to, if widening may round.
-  const inexact_step: F64? = if Self.fits_wide { inexact_step_of<Self>() } else { none }
-
-  // And this. It's for a float whose zero isn't 0, and is the part of a level that a stack puts
-  // down to rounding, if that's all that is left after subtracting.
-  const offset_noise: F64? = if Self.fits_wide { offset_noise_of<Self>() } else { none }
+  // Leave this out of your own type. It's what the package learns about the type, in findings.stet.
+  // Working it out stops the build if the type is found to break the rules here, so that it can't
+  // work for some colours and modes, and fail for others.
+  const findings: Findings = examine<Self>()
 
   // How far this is above `zero`, in any unit that makes `full` from 1 to 2^24 in Int, or from 1 to
   // 1e70 in F64. It may round as a division in F64 does, and no more.

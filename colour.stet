@@ -12,10 +12,10 @@ pub data Premultiplied<C: Channel> { red: C, green: C, blue: C, alpha: C }
 
 // Whether the alpha is in range, and the other channels are from zero to `limit`. A NaN isn't.
 //
-// A generic channel's `fits_wide` is only worked out if it's named, and every colour comes by here.
+// A generic channel's `findings` are only worked out if named, and every colour comes by here.
 fn all_within<C: Channel>(red: C, green: C, blue: C, alpha: C, limit: C) -> Bool {
-  C.fits_wide
-    and C.zero <= alpha <= C.full
+  _ = C.findings
+  C.zero <= alpha <= C.full
     and C.zero <= red <= limit
     and C.zero <= green <= limit
     and C.zero <= blue <= limit

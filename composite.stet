@@ -8,7 +8,7 @@ pub module
 import type_parts { Refused }
 import ./precise { Precise }
 
-part channel, supplied, nearest, objections
+part channel, supplied, nearest, findings, objections
 part colour, convert, operators, modes
 part layers, picture, picture_modes
 

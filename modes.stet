@@ -108,7 +108,7 @@ inline fn colour_burn<C: Channel>(light: Tone<C>, base: Tone<C>) -> C.Wide {
 // Two straight levels that add up to 1 only just clip, which a `widen` that rounds can hide. So
 // for such an integer, this counts their steps.
 inline fn are_inexact_complements<C: Channel>(light: Tone<C>, base: Tone<C>) -> Bool {
-  step = C.inexact_step else return false
+  step = C.findings.inexact_step else return false
   count_of(base.value(), step) * count_of(light.alpha(), step)
     == count_of(light.headroom(), step) * count_of(base.alpha(), step)
 }

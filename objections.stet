@@ -1,9 +1,15 @@
-// Tries a channel type against README.md's rule, while the program is built.
+// Judges a channel type by README.md's rule, while the program is built. An objection says why the
+// type would give wrong answers, and what to change. The compiler shows it.
 
 part of composite
 
-// Why the type would give wrong answers, and what to change. The compiler shows this.
-fn objection_to<C: Channel>() -> Text? {
+// A constant's panic would stop the build too, but a package's users aren't shown its message.
+fn refuse_if_any(objection: Text?) {
+  if objection is some(message) { fail Refused { message } }
+}
+
+// This comes before the trials, since finding any channel but full takes `times`.
+fn objection_to_full<C: Channel>() -> Text? {
   // The least full is the same in any arithmetic. Below it, products of channels shrink to nothing.
   full = C.full.widen()
   if F64(full) < 1.0 {
@@ -11,14 +17,12 @@ fn objection_to<C: Channel>() -> Text? {
   }
 
   if full.objection_as_full() is some(objection) { return objection }
-  fault = try fault_in<C>()
-  "{fault} {advice}"
+  if multiplies(C.full, C.full, f32_error) { none } else { "{bad_times} {advice}" }
 }
 
-// A constant's panic would stop the build too, but a package's users aren't shown its message.
-fn refuse_if_any(objection: Text?) -> Bool {
-  if objection is some(message) { fail Refused { message } }
-  true
+fn Trials.objection(self) -> Text? {
+  fault = try (@fault_in_times() else @fault_in_widen())
+  "{fault} {advice}"
 }
 
 const bad_times: Text = "A channel's arithmetic has to give the plain product in `times`, but this "
@@ -34,33 +38,16 @@ const advice: Text = "For an integer, have widen give its count of steps above z
   + "for more. For a float, use F64 as its Wide, and do all the work of widen and nearest in F64. "
   + "Have widen subtract its zero before any scaling, and nearest add it last, and round once."
 
-// A few roundings in F64 add up to less than this part of a number.
-const f64_error = 4e-15
-
 const f32_error = F64(F32.epsilon())
 
 // Up to this many steps, F32's roundings add up to a thirtieth of one at most.
 const most_steps_in_f32 = 65_536.0
 
-// The fractions of full that a type is tried at. Evenly spaced ones could keep time with its
-// steps, and so miss all the narrow ones. Multiples of the golden ratio can't.
-const trial_points: List<F64> =
-  List.filled_by(100, i => (F64(i) * 0.618_033_988_749_895).floor_mod(1.0)) + [0.5, 1.0]
-
-// These are in order, from zero to full.
-fn trial_gaps<C: Channel>() -> List<Gap<C>> {
-  trial_points.sorted().map(point => Gap<C>.around(F64(C.full.widen()) * point))
-}
-
-fn fault_in<C: Channel>() -> Text? {
-  // This comes first, since finding any other channel takes `times`.
-  if not multiplies(C.full, C.full, f32_error) { return bad_times }
-
+fn Trials.fault_in_times(self) -> Text? {
   full = F64(C.full.widen())
-  trials = trial_gaps<C>()
-  suits_f32 = step_of(trials, f32_error) is some(step) and full / step <= most_steps_in_f32
+  suits_f32 = @even_step(f32_error) is some(step) and full / step <= most_steps_in_f32
   error = if suits_f32 { f32_error } else { f64_error }
-  for gap in trials {
+  for gap in @gaps {
     if not (multiplies(gap.above, gap.below, error) and multiplies(gap.above, gap.above, error)) {
       return bad_times
     }
@@ -70,30 +57,35 @@ fn fault_in<C: Channel>() -> Text? {
     }
   }
 
-  if widens_evenly(trials) { none } else { bad_widen }
+  none
 }
 
-fn widens_evenly<C: Channel>(trials: [Gap<C>]) -> Bool {
-  if C.zero.widen() != 0 { return false }
+// `error` is the part of the product that it may be off by.
+fn multiplies<C: Channel>(one: C, other: C, error: F64) -> Bool {
+  product = F64(one.widen()) * F64(other.widen())
+  (F64(one.widen().times(other.widen())) - product).abs() <= product * error
+}
+
+fn Gap.multiplies_exactly(self) -> Bool {
+  (low, high) = (@below.widen(), @above.widen())
+  high.times(high) - high.times(low) == high.times(high - low)
+}
+
+fn Trials.fault_in_widen(self) -> Text? {
+  if C.zero.widen() != 0 { return bad_widen }
 
   // Such a `nearest` can't find neighbours. It shows itself, since it makes a black panic.
-  if C.nearest(0, C.full.widen()) < C.zero { return true }
+  if C.nearest(0, C.full.widen()) < C.zero { return none }
 
+  if @is_in_proportion() and @nearest_undoes_widen() { none } else { bad_widen }
+}
+
+// Whether the channels widen to whole numbers of an even step, or else as a float's would.
+fn Trials.is_in_proportion(self) -> Bool {
   noise = F64(C.full.widen()) * f64_error
-  judged = trials.filter(gap => not gap.is_too_fine_to_judge())
-  is_in_proportion = if step_of(trials) is some(step) {
-    judged
-      .map(gap => F64(gap.above.widen()))
-      .all(level => (level - (level / step).round() * step).abs() <= noise)
-  } else {
-    could_be_a_float(trials.map(gap => gap.width()), noise)
-  }
-
-  is_in_proportion and judged.all(gap => {
-    gap.below < gap.above
-      and rounds_back(gap.below, gap.above)
-      and rounds_back(gap.above, gap.below)
-  })
+  step = @even_step() else return could_be_a_float(@widths(), noise)
+  levels = @judged_gaps().map(gap => F64(gap.above.widen()))
+  levels.all(level => (level - (level / step).round() * step).abs() <= noise)
 }
 
 // Whether some float has gaps like these, from its zero to its full.
@@ -122,9 +114,19 @@ fn could_be_a_float(widths: [F64], noise: F64) -> Bool {
   F64(narrower) / F64(widths.size) >= finest / widest / 2.0
 }
 
+fn Trials.nearest_undoes_widen(self) -> Bool {
+  @judged_gaps().all(gap => {
+    gap.below < gap.above
+      and rounds_back(gap.below, gap.above)
+      and rounds_back(gap.above, gap.below)
+  })
+}
+
+fn Trials.judged_gaps(self) -> List<Gap<C>> { @gaps.filter(gap => not gap.is_too_fine_to_judge()) }
+
 // Whether F64's rounding or underflow could move a channel a quarter of the way across.
 fn Gap.is_too_fine_to_judge(self) -> Bool {
-  @width() / 4.0 <= F64(@above.widen()) * f64_error + F64(C.full.widen()) * 1e-30
+  @width() / 4.0 <= F64(@above.widen()) * f64_error + vanishing_level<C>()
 }
 
 // Whether what's a quarter of the way to the neighbour is rounded to the channel. It isn't if there
@@ -133,50 +135,4 @@ fn rounds_back<C: Channel>(channel: C, neighbour: C) -> Bool {
   (near, far) = (channel.widen(), neighbour.widen())
   width = max(near, far) - min(near, far)
   C.nearest((near + near + near + far).times(width), width + width + width + width) == channel
-}
-
-// `error` is the part of the product that it may be off by.
-fn multiplies<C: Channel>(one: C, other: C, error: F64) -> Bool {
-  product = F64(one.widen()) * F64(other.widen())
-  (F64(one.widen().times(other.widen())) - product).abs() <= product * error
-}
-
-fn Gap.multiplies_exactly(self) -> Bool {
-  (low, high) = (@below.widen(), @above.widen())
-  high.times(high) - high.times(low) == high.times(high - low)
-}
-
-// What a step widens to, or none if they differ, as a float's do. But a float that keeps away from
-// 0, or whose gaps are too fine to tell apart, may look just like an integer.
-fn step_of<C: Channel>(trials: [Gap<C>], error: F64 = f64_error) -> F64? {
-  (full, first) = (F64(C.full.widen()), trials[0].width())
-  is_even = trials.all(gap => (gap.width() - first).abs() <= full * error)
-  if first > full * 1e-30 and is_even { first } else { none }
-}
-
-// The same, but none if the steps widen to whole numbers that an F64 holds, or to their own count.
-fn inexact_step_of<C: Channel>() -> F64? {
-  trials = trial_gaps<C>()
-  step = try step_of(trials)
-  levels = trials.map(gap => F64(gap.above.widen()))
-  is_inexact = levels.any(level => level != level.floor() or (step > 1.0 and level + 1.0 == level))
-  if is_inexact { step } else { none }
-}
-
-// For a float whose zero isn't 0, a thousandth of its widest step, as a part of full.
-fn offset_noise_of<C: Channel>() -> F64? {
-  (full, trials) = (F64(C.full.widen()), trial_gaps<C>())
-  [first, .., last] = trials.map(gap => gap.width()) else panic("there are trials")
-  widest = max(first, last) / full
-
-  // It starts at 0, or is as coarse as a 16-bit float, which a stack treats as an integer.
-  if first <= full * 1e-30 or widest > 1.0 / 4_000.0 { return none }
-
-  // An F64's gaps are too fine to look uneven, but they don't widen to a count.
-  is_f64 = widest <= f64_error and inexact_step_of<C>() is not none
-  if step_of(trials) is not none and not is_f64 { return none }
-
-  // If a gap widens to a power of two, then scaling doesn't round, and less will do.
-  noise = widest / 1_000.0
-  if first.frexp().0 == 0.5 { min(noise, F64.epsilon()) } else { noise }
 }

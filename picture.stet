@@ -131,7 +131,7 @@ fn Picture.blend(self, backdrop: Picture<C>, mode: Mode, operator: Operator) -> 
     for edit level in kept.levels { level = min(level.times(kept.area), level_of(C.full)) }
   }
 
-  if operator is :plus and C.offset_noise is not none { kept.top_up(backdrop) }
+  if operator is :plus and C.findings.offset_noise is not none { kept.top_up(backdrop) }
 
   giver = operator.alpha_giver(
     self,

@@ -61,7 +61,7 @@ inline fn is_spared<C: Channel>(distance: Precise) -> Bool {
   magnified < full
     and nearest_to_float<C>(magnified) == C.zero
     and nearest_to_float<C>(full - magnified) == C.full
-    and is_integer<C>()
+    and is_spared_as_integer<C>()
 }
 
 // The part of full by which `widen`'s rounding can part two levels.
@@ -71,23 +71,18 @@ const widening_error = 2.0 * F64.epsilon()
 // as they do if it divides by 255, then the last digit of a shortfall is only that rounding.
 inline fn clips<C: Channel>(shortfall: Precise, base: Precise) -> Bool {
   if shortfall == precise.zero or cancels<C>(shortfall, base) { return true }
-  C.inexact_step is not none and shortfall.high <= level_of(C.full).high * widening_error
+  C.findings.inexact_step is not none and shortfall.high <= level_of(C.full).high * widening_error
 }
 
 // Whether what a layer has left between a base and black, or white, is only the rounding of a float
 // whose zero isn't 0. It isn't if the base was that near to begin with.
 inline fn cancels<C: Channel>(left: Precise, base: Precise, is_difference: Bool = false) -> Bool {
-  noise = C.offset_noise else return false
+  noise = C.findings.offset_noise else return false
   before = min(base, inverted<C>(base)).high
 
   // Two neighbouring F64s are within `widening_error`, and their difference has to be kept.
   least = if is_difference { min(noise, widening_error) } else { widening_error }
   left.high <= before * noise + level_of(C.full).high * least and left.high < before * 0.99
-}
-
-// A channel doesn't say which it is, but a float from 0 can be far fainter than any integer.
-fn is_integer<C: Channel>() -> Bool {
-  C.offset_noise is none and nearest_to_float<C>(level_of(C.full).high * 1e-30) == C.zero
 }
 
 fn hard_lit<C: Channel>(light: Precise, base: Precise) -> Precise {
