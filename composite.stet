@@ -10,7 +10,7 @@ import ./precise { Precise }
 
 part channel, supplied, nearest, findings, objections
 part colour, convert, operators, modes
-part layers, picture, picture_modes
+part layers, picture, picture_modes, allowances
 
 // Lays this colour over the backdrop, as ordinary layers are.
 pub fn Premultiplied.over(self, backdrop: Premultiplied<C>) -> Premultiplied<C> {

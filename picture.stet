@@ -126,12 +126,7 @@ fn Picture.blend(self, backdrop: Picture<C>, mode: Mode, operator: Operator) -> 
     kept.add(overlap)
   }
 
-  // Only `:plus` covers the pixel more than once. Its light is then packed into the one pixel.
-  if operator is :plus and kept.area > precise.one {
-    for edit level in kept.levels { level = min(level.times(kept.area), level_of(C.full)) }
-  }
-
-  if operator is :plus and C.findings.offset_noise is not none { kept.top_up(backdrop) }
+  if operator is :plus { kept.saturate<C>(backdrop.levels, bottom) }
 
   giver = operator.alpha_giver(
     self,
@@ -144,13 +139,16 @@ fn Picture.blend(self, backdrop: Picture<C>, mode: Mode, operator: Operator) -> 
   if kept.area == precise.zero { giver } else { Picture { ..giver, levels: kept.levels } }
 }
 
-// Fills any level, or the area, that only rounding kept short of full when it was added to.
-fn Patch.top_up<C: Channel>(edit self, backdrop: Picture<C>) {
-  (full, bottom) = (level_of(C.full), backdrop.alpha.area())
-  if cancels<C>(inverted<C>(@area.times(full)), bottom.times(full)) { @area = precise.one }
+// Only `:plus` can cover the pixel more than once. Its light is then packed into the one pixel, up
+// to full. The arguments are the backdrop's, before it was added to.
+inline fn Patch.saturate<C: Channel>(edit self, base_levels: Levels, base_area: Precise) {
+  full = level_of(C.full)
   for i, edit level in @levels {
-    if cancels<C>(inverted<C>(level), backdrop.levels[i].times(bottom)) { level = full }
+    if @area > precise.one { level = min(level.times(@area), full) }
+    if counts_as_filled<C>(level, base_levels[i].times(base_area)) { level = full }
   }
+
+  if counts_as_filled<C>(@area.times(full), base_area.times(full)) { @area = precise.one }
 }
 
 // The area of this share of a colour, given that colour's own and the other's.
