@@ -143,12 +143,14 @@ fn Picture.blend(self, backdrop: Picture<C>, mode: Mode, operator: Operator) -> 
 // to full. The arguments are the backdrop's, before it was added to.
 inline fn Patch.saturate<C: Channel>(edit self, base_levels: Levels, base_area: Precise) {
   full = level_of(C.full)
-  for i, edit level in @levels {
-    if @area > precise.one { level = min(level.times(@area), full) }
-    if counts_as_filled<C>(level, base_levels[i].times(base_area)) { level = full }
+  if @area > precise.one {
+    for edit level in @levels { level = min(level.times(@area), full) }
   }
 
   if counts_as_filled<C>(@area.times(full), base_area.times(full)) { @area = precise.one }
+  for i, edit level in @levels {
+    if counts_as_filled<C>(level, base_levels[i].times(base_area)) { level = full }
+  }
 }
 
 // The area of this share of a colour, given that colour's own and the other's.
