@@ -4,13 +4,8 @@
 # never from its `widen`.
 set -eu
 
-package=$(pwd)
-folder=$(mktemp -d)
-trap 'rm -rf "$folder"' EXIT
-
-stet new "$folder/painter" tool empty
-cd "$folder/painter"
-stet add "$package" local/composite
+. test/common.sh
+make_importer
 
 cat > src/channels.stet <<'END'
 import local/composite { Arithmetic, Channel }
@@ -196,8 +191,7 @@ END
     echo "  Console.print(\"$*\")" >> accepted
     echo "  answers.check<$1, $2, $3>()" >> accepted
   elif ! grep -q 'error: refused: ' report; then
-    cat src/main.stet report
-    exit 1
+    fail "This should run, or else be refused."
   fi
 }
 

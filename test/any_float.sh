@@ -3,13 +3,8 @@
 # gives the right answers. Those come from its value, and never from its `widen`.
 set -eu
 
-package=$(pwd)
-folder=$(mktemp -d)
-trap 'rm -rf "$folder"' EXIT
-
-stet new "$folder/painter" tool empty
-cd "$folder/painter"
-stet add "$package" local/composite
+. test/common.sh
+make_importer
 
 cat > src/answers.stet <<'END'
 import local/composite { Channel, Layer, Mode, Premultiplied, flatten, flatten_straight }

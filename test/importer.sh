@@ -5,13 +5,9 @@
 # proved.stet and proofs/ give. So the package's own `stet prove` doesn't show this.
 set -eu
 
-package=$(pwd)
-folder=$(mktemp -d)
-trap 'rm -rf "$folder"' EXIT
+. test/common.sh
+make_importer
 
-stet new "$folder/painter" tool empty
-cd "$folder/painter"
-stet add "$package" local/composite
 cat > src/main.stet <<'END'
 import local/composite { Channel, Mode, Operator, Premultiplied, Straight }
 
@@ -87,35 +83,6 @@ fn tint<C: Channel>(group: [Layer<C>], scan: Premultiplied<C>) -> Premultiplied<
 fn main() {
   _ = tint([], Premultiplied<u8>.transparent())
   _ = tint([], Premultiplied<F32>.transparent())
-}
-END
-stet prove --thorough
-
-# The claims about converting can't be proved for every user's channel. That mustn't stop a program
-# which has one from proving claims of its own.
-cat > src/main.stet <<'END'
-import local/composite { Channel, Premultiplied, Straight }
-
-type Vast = distinct F64
-
-Vast is Channel {
-  Wide = F64
-  zero = 0.0
-  full = 1e70
-  fn widen(self) -> F64 { F64(self) }
-  fn nearest(numerator: F64, denominator: F64) -> Vast { Vast(numerator / denominator) }
-}
-
-fn saved(colour: Premultiplied<Vast>) -> Premultiplied<u16> {
-  claim result.red <= result.alpha
-
-  colour.converted<u16>()
-}
-
-fn main() {
-  paint = Straight<u8> { red: 51, green: 102, blue: 255, alpha: 204 }.converted<Vast>()
-  _ = (paint.dithered(0.5), paint.premultiplied().dithered(0.5))
-  _ = (paint.converted<u16>(), saved(paint.premultiplied()))
 }
 END
 stet prove --thorough

@@ -5,13 +5,8 @@
 # The program adds the package as a user's would, since the compiler then shows less of its errors.
 set -eu
 
-package=$(pwd)
-folder=$(mktemp -d)
-trap 'rm -rf "$folder"' EXIT
-
-stet new "$folder/painter" tool empty
-cd "$folder/painter"
-stet add "$package" local/composite
+. test/common.sh
+make_importer
 
 # The arguments are the declaration of a channel called Own, and the body of main.
 run() {
@@ -25,12 +20,6 @@ fn main() {
 }
 END
   stet run src/main.stet > report 2>&1
-}
-
-fail() {
-  echo "$1"
-  cat src/main.stet report
-  exit 1
 }
 
 # The arguments are the channel at its limit, the same one beyond it, the body of main, and a

@@ -6,32 +6,27 @@
 # So a case can't be refused for some other reason, such as a function that was renamed.
 set -eu
 
-mkdir -p tmp
-folder=$(mktemp -d tmp/misuse_XXXXXX)
-trap 'rm -rf "$folder"' EXIT
+. test/common.sh
+make_importer
 
 check() {
-  cat > "$folder/main.stet" <<END
-import composite { Clipped, Layer, Premultiplied, Straight }
+  cat > src/main.stet <<END
+import local/composite { Clipped, Layer, Premultiplied, Straight }
 
 pub fn attempt(paint: Straight<u8>, layer: Premultiplied<u8>) {
   _ = (paint, layer, Layer(:straight(paint)), Clipped(:straight(paint)))
   $1
 }
-END
-  stet check "$folder/main.stet" > "$folder/report" 2>&1
-}
 
-fail() {
-  echo "$1"
-  cat "$folder/report"
-  exit 1
+fn main() {}
+END
+  stet check src/main.stet > report 2>&1
 }
 
 # The arguments are the error's code, the misuse and the right way.
 refused() {
   if check "$2"; then fail "This compiles, and shouldn't: $2"; fi
-  grep -q "main.stet:5:.*error: $1:" "$folder/report" || fail "This should be a $1 error: $2"
+  grep -q "main.stet:5:.*error: $1:" report || fail "This should be a $1 error: $2"
   check "$3" || fail "This should compile: $3"
 }
 

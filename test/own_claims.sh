@@ -3,13 +3,8 @@
 # that doesn't depend on the package's answers.
 set -eu
 
-package=$(pwd)
-folder=$(mktemp -d)
-trap 'rm -rf "$folder"' EXIT
-
-stet new "$folder/painter" tool empty
-cd "$folder/painter"
-stet add "$package" local/composite
+. test/common.sh
+make_importer
 
 percent='type Percent = distinct F64
 
@@ -145,3 +140,32 @@ fn main() {
 }
 END
 stet release
+
+# The claims about converting can't be proved for every user's channel. That mustn't stop a program
+# which has one from proving claims of its own.
+cat > src/main.stet <<'END'
+import local/composite { Channel, Premultiplied, Straight }
+
+type Vast = distinct F64
+
+Vast is Channel {
+  Wide = F64
+  zero = 0.0
+  full = 1e70
+  fn widen(self) -> F64 { F64(self) }
+  fn nearest(numerator: F64, denominator: F64) -> Vast { Vast(numerator / denominator) }
+}
+
+fn saved(colour: Premultiplied<Vast>) -> Premultiplied<u16> {
+  claim result.red <= result.alpha
+
+  colour.converted<u16>()
+}
+
+fn main() {
+  paint = Straight<u8> { red: 51, green: 102, blue: 255, alpha: 204 }.converted<Vast>()
+  _ = (paint.dithered(0.5), paint.premultiplied().dithered(0.5))
+  _ = (paint.converted<u16>(), saved(paint.premultiplied()))
+}
+END
+stet prove --thorough

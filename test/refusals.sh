@@ -3,13 +3,8 @@
 # that the message says why. tests/counted_steps.tests has them as the message advises.
 set -eu
 
-package=$(pwd)
-folder=$(mktemp -d)
-trap 'rm -rf "$folder"' EXIT
-
-stet new "$folder/painter" tool empty
-cd "$folder/painter"
-stet add "$package" local/composite
+. test/common.sh
+make_importer
 
 cat > src/wide.stet <<'END'
 import local/composite { Arithmetic, rounded_quotient }
@@ -65,12 +60,6 @@ Own is Channel {
 fn main() { _ = composite.Premultiplied<Own>.transparent() }
 END
   stet run src/main.stet > report 2>&1
-}
-
-fail() {
-  echo "$1"
-  cat src/main.stet report
-  exit 1
 }
 
 accepted() { run "$@" || fail "This should run."; }
