@@ -1,6 +1,9 @@
 #!/bin/sh
-# Checks that a channel whose `widen` or arithmetic would give wrong answers doesn't compile, and
-# that the message says why. tests/counted_steps.tests has them as the message advises.
+# Checks that a channel doesn't compile if it breaks README.md's rule, or is too wide or too narrow
+# for its arithmetic, and that the message says why. tests/counted_steps.tests has some of the same
+# channels, as the message advises.
+#
+# The program adds the package as a user's would, since the compiler then shows less of its errors.
 set -eu
 
 . test/common.sh
@@ -22,14 +25,14 @@ pub Fixed is Arithmetic {
 }
 END
 
-# The arguments are a name, the float that it's made from, and whether it says that it's exact.
+# The arguments are a name, the float that it's made from, and one more member.
 float_arithmetic() {
   cat >> src/wide.stet <<END
 
 pub type $1 = distinct $2
 
 pub $1 is Arithmetic {
-  is_exact = $3
+  $3
   fn times(self, other: $1) -> $1 { self * $2(other) }
   fn times_fraction(self, part: $1, whole: $1) -> $1 { self * (part / whole) }
   fn geometric_mean(self, other: $1) -> $1 { $1($2(@times(other)).sqrt()) }
@@ -37,16 +40,15 @@ pub $1 is Arithmetic {
 END
 }
 
-float_arithmetic Single F32 false
-float_arithmetic Boastful F64 true
+float_arithmetic Single F32 'is_exact = false'
+float_arithmetic Boastful F64 'is_exact = true'
+float_arithmetic Limited F64 \
+  'fn objection_as_full(self) -> Text? { if self <= 1e6 { none } else { "Too large." } }'
 
-# Runs a program with a channel called Own. The arguments are the type that it's stored in, its
-# full, its Wide, the body of `widen`, what `nearest` makes of n and d, and its zero if it isn't 0.
-run() {
-  cat > src/main.stet <<END
-import local/composite { Channel, rounded_quotient }
-import ./wide { Boastful, Fixed, Single }
-
+# Declares a channel called Own. The arguments are the type that it's stored in, its full, its Wide,
+# the body of `widen`, what `nearest` makes of n and d, and its zero if it isn't 0.
+channel() {
+  cat <<END
 type Own = distinct $1
 
 Own is Channel {
@@ -56,20 +58,42 @@ Own is Channel {
   fn widen(self) -> $3 { $4 }
   fn nearest(n: $3, d: $3) -> Own { Own($1($5)) }
 }
+END
+}
 
-fn main() { _ = composite.Premultiplied<Own>.transparent() }
+# The arguments are the declaration of Own, and the body of main.
+run() {
+  cat > src/main.stet <<END
+import local/composite { Channel, rounded_quotient }
+import ./wide { Boastful, Fixed, Limited, Single }
+
+$1
+
+fn main() {
+  $2
+}
 END
   stet run src/main.stet > report 2>&1
 }
 
-accepted() { run "$@" || fail "This should run."; }
+should_run() { run "$@" || fail "This should run."; }
 
 # The first argument is a pattern for the message, and the rest are as for `run`.
+should_be_refused() {
+  if run "$2" "$3"; then fail "This runs, and shouldn't."; fi
+  grep -q "error: refused: .*$1" report || fail "This should say: $1"
+}
+
+# First comes the rule. These two take the arguments of `channel`, and `refused` has a pattern for
+# the message before them.
+make_colour='_ = composite.Premultiplied<Own>.transparent()'
+
+accepted() { should_run "$(channel "$@")" "$make_colour"; }
+
 refused() {
   message=$1
   shift
-  if run "$@"; then fail "This runs, and shouldn't."; fi
-  grep -q "error: refused: .*$message" report || fail "This should say: $message"
+  should_be_refused "$message" "$(channel "$@")" "$make_colour"
 }
 
 advice='count of steps.*Int as its Wide.*F64'
@@ -138,3 +162,81 @@ for range in '-1.0 1.0' '20.0 40.0' '-100.0 0.0' '1023.0 1025.0'; do
   refused "$bad_widen" F32 $full F64 'F64(self) + 200.0' 'n / d - 200.0' $zero
   refused "$bad_times" F32 $full Single "Single(F32(self) - ($zero))" "F32(n / d) + ($zero)" $zero
 done
+
+# Then come the limits. A channel that's just at one runs in every mode, and one that's beyond it is
+# refused, whatever the program does with it. The arguments are those two channels, the body of
+# main, and a pattern for the message.
+limited() {
+  should_run "$1" "$3"
+  should_be_refused "$4" "$2" "$3"
+}
+
+# The argument of each of these is the channel's full.
+integer() { channel u32 "$1" Int 'Int(self)' 'rounded_quotient(n, d)'; }
+float() { channel F64 "$1" F64 'F64(self)' 'n / d'; }
+own_arithmetic() { channel F64 "$1" Limited 'Limited(F64(self))' 'n / d'; }
+
+use_f64='16,777,216.*F64'
+
+lay_nothing='clear = composite.Premultiplied<Own>.transparent()
+  _ = clear.over(clear)'
+
+limited "$(integer 16_777_216)" "$(integer 16_777_217)" "$lay_nothing" "$use_f64"
+
+every_mode='(light, dark) = (Own(12_000_000), Own(2_000_000))
+  opaque = composite.Premultiplied { red: light, green: dark, blue: Own.zero, alpha: Own.full }
+  for mode in composite.Mode.all {
+    for colour in [opaque, opaque.faded(15_000_000)] {
+      _ = colour.blend(colour, mode)
+    }
+  }'
+
+limited "$(integer 16_777_216)" "$(integer 16_777_217)" "$every_mode" "$use_f64"
+
+# A generic channel is only checked where it's used, so this tries each way to come by a colour.
+# The argument is how far its full is above its zero, once it's widened.
+generic() {
+  cat <<END
+data Offset<n> { level: Int }
+Offset is Ordered
+
+Offset<n> is Channel {
+  Wide = Int
+  zero = Offset<n> { level: 1_000 }
+  full = Offset<n> { level: 1_000 + n }
+  fn widen(self) -> Int { @level - 1_000 }
+  fn nearest(numerator: Int, denominator: Int) -> Offset<n> {
+    Offset<n> { level: 1_000 + rounded_quotient(numerator, denominator) }
+  }
+}
+
+type Own = Offset<$1>
+END
+}
+
+for make in \
+  'Premultiplied<Own>.transparent()' \
+  'Premultiplied { red: full, green: full, blue: full, alpha: full }' \
+  'Straight { red: full, green: full, blue: full, alpha: full }' \
+  'Premultiplied<u8>.transparent().converted<Own>()' \
+  'Premultiplied.checked(full, full, full, full)' \
+  'Straight.checked(full, full, full, full)'
+do
+  limited "$(generic 16_777_216)" "$(generic 16_777_217)" "full = Own.full
+  _ = (full, composite.$make)" "$use_f64"
+done
+
+# F64 has a limit too. Past it, this is the first to go wrong, by turning a grey white.
+soft_light='level = Own(F64(Own.full) * 0.75)
+  grey = composite.Premultiplied { red: level, green: level, blue: level, alpha: Own.full }
+  if grey.blend(grey, :soft_light).red == Own.full { panic("soft light gave white") }'
+
+limited "$(float 1e70)" "$(float 1e100)" "$soft_light" '1e70'
+limited "$(float 1e70)" "$(float 1.1e70)" "$lay_nothing" '1e70'
+
+# No arithmetic takes a full below 1, even one with a limit of its own.
+too_small='1 at least'
+
+limited "$(float 1.0)" "$(float 0.5)" "$lay_nothing" "$too_small"
+limited "$(integer 1)" "$(integer 0)" "$lay_nothing" "$too_small"
+limited "$(own_arithmetic 1.0)" "$(own_arithmetic 0.999)" "$lay_nothing" "$too_small"
