@@ -56,12 +56,14 @@ fn Trials.run() -> Trials<C> {
 
 fn Trials.widths(self) -> List<F64> { @gaps.map(gap => gap.width()) }
 
-fn Trials.is_float_from_0(self) -> Bool { @gaps[0].width() <= vanishing_level<C>() }
+fn Trials.first_width(self) -> F64 { @gaps[0].width() }
+
+fn Trials.is_float_from_0(self) -> Bool { @first_width() <= vanishing_level<C>() }
 
 // What a step widens to, or none if they differ by over `error` of full, as a float's do. But a
 // float that keeps away from 0, or whose steps are too fine to tell apart, may look just as even.
 fn Trials.even_step(self, error: F64 = f64_error) -> F64? {
-  (full, first) = (F64(C.full.widen()), @gaps[0].width())
+  (full, first) = (F64(C.full.widen()), @first_width())
   is_even = @widths().all(width => (width - first).abs() <= full * error)
   if is_even and not @is_float_from_0() { first } else { none }
 }
