@@ -1,5 +1,5 @@
 // The alphas that rounding mustn't move, even by a float's last digit.
-import composite { Channel, Mode, Operator, Premultiplied, rounded_quotient }
+import composite { Channel, Mode, Operator, Premultiplied }
 import random { Rng }
 import ./helpers/channels { Drawn, Normalised, Steps, UpTo, at_fraction }
 import ./helpers/colours { grey, premultiplied }

@@ -1,8 +1,6 @@
 // Integer channels that widen to their count of steps, as a refusal's message advises. They're the
 // right way to write those that test/refusals.sh refuses.
-import composite {
-  Arithmetic, Channel, Layer, Mode, Premultiplied, Straight, flatten, flatten_straight,
-}
+import composite { Straight, flatten_straight }
 import ./helpers/channels { Deep, Drawn, Steps, StepsInF64, Unit, Word }
 import ./helpers/colours { grey, stacked }
 

@@ -1,5 +1,5 @@
 // Any stack, judged by exact fractions.
-import composite { Layer, Mode, Premultiplied, Straight, flatten, flatten_straight }
+import composite { Layer, Mode, Straight, flatten, flatten_straight }
 import random { Rng }
 import ./helpers/channels { Deep, Drawn, Steps, StepsInF64, UpTo, Video }
 import ./helpers/drawing { any_channel, any_colour, any_layers, any_straight }

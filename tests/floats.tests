@@ -1,6 +1,6 @@
 // Floats of every size, judged by their relative error, so that a faint colour counts as much as a
 // bright one.
-import composite { Channel, Mode, Operator, Premultiplied, Straight }
+import composite { Mode, Operator, Premultiplied, Straight }
 import random { Rng }
 import ./helpers/channels { Drawn, Hundredths, UpTo, at_fraction }
 import ./models/exact { Tone, level, tones }

@@ -1,7 +1,5 @@
 // Stacks of layers whose answers are known.
-import composite {
-  Channel, Clipped, Layer, Paint, Premultiplied, Straight, flatten, flatten_straight,
-}
+import composite { Clipped, Layer, Paint, Premultiplied, Straight, flatten, flatten_straight }
 import sim
 import tasks
 import ./helpers/channels { UpTo }

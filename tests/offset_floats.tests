@@ -1,5 +1,5 @@
 // Floats whose zero isn't 0.
-import composite { Channel, Layer, Mode, Premultiplied, flatten }
+import composite { Layer, Mode, Premultiplied, flatten }
 import random { Rng }
 import ./helpers/channels { Drawn, at_fraction }
 import ./helpers/colours { grey, premultiplied, stacked }

@@ -1,5 +1,5 @@
 // Channel types such as a user would bring.
-import composite { Arithmetic, Channel, Mode, Operator, Premultiplied, Straight, rounded_quotient }
+import composite { Channel, Mode, Operator, Premultiplied, Straight }
 import sim
 import tasks
 import ./helpers/channels { Deep, Drawn, Faulty, Steps, StepsInF64, UpTo, Video }

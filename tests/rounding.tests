@@ -1,5 +1,5 @@
 // How integer channels with any number of steps round, judged by exact fractions.
-import composite { Arithmetic, Channel, Mode, Operator, Premultiplied, rounded_quotient }
+import composite { Channel, Mode, Operator, Premultiplied }
 import random { Rng }
 import ./helpers/channels { Drawn, Steps, Tenths, TenthsDown }
 import ./helpers/colours { grey }

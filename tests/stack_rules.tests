@@ -1,7 +1,6 @@
 // The rules that must hold of any stack, to a float's last digit.
 import composite {
-  Channel, Clipped, Layer, Mode, Operator, Paint, Premultiplied, Straight, flatten,
-  flatten_straight,
+  Channel, Layer, Mode, Operator, Paint, Premultiplied, Straight, flatten, flatten_straight,
 }
 import random { Rng }
 import ./helpers/channels { Deep, Drawn, Faint, Normalised, Steps, UpTo, Vast, Video }

@@ -1,6 +1,6 @@
 // What should be white or black stays so, in `flatten`, `blend` and `straight`. Colour burn spares
 // only white, and colour dodge only black, so the least error there can become the whole range.
-import composite { Channel, Layer, Mode, Premultiplied, Straight, flatten, flatten_straight }
+import composite { Layer, Mode, Premultiplied, Straight, flatten, flatten_straight }
 import ./helpers/channels { Deep, Drawn, Normalised, Steps, StepsInF64, Stretched, Unit, Video }
 import ./helpers/colours { grey, stacked }
 

@@ -1,7 +1,5 @@
 // Draws channels, colours and stacks of layers at random, in any channel type.
-import composite {
-  Arithmetic, Channel, Clipped, Layer, Mode, Operator, Paint, Premultiplied, Straight,
-}
+import composite { Clipped, Layer, Mode, Operator, Paint, Premultiplied, Straight }
 import random { Rng }
 import ./channels { Drawn, at_fraction }
 
